@@ -1,0 +1,87 @@
+// Masses on a grid. The hidden planets are one Layout and the player's trial masses are another.
+// The grid is what lets a guess be exactly right, which a slow, chaotic pass demands.
+import ./physics { Body, Flight, Launch, Mass }
+import ./vector { Vector }
+
+pub const grid_spacing = 10.0
+
+pub type GridIndex = Int where -7 <= it <= 7
+
+// A point of the grid. They all lie well inside the cloud.
+pub data Site { x: GridIndex, y: GridIndex } where x * x + y * y <= 53
+
+pub const all_sites: List<Site> = list_sites()
+
+fn list_sites() -> List<Site> {
+  var sites = List<Site>()
+  for y in -7..=7 {
+    for x in -7..=7 {
+      if site_at(x, y) is some(site) { sites.push(site) }
+    }
+  }
+
+  sites
+}
+
+// Returns none if the grid doesn't reach that far.
+pub fn site_at(x: Int, y: Int) -> Site? {
+  (column, row) = (try GridIndex.of(x), try GridIndex.of(y))
+  if column * column + row * row > 53 { return none }
+  Site { x: column, y: row }
+}
+
+pub fn Site.point(self) -> Vector { Vector { x: F64(@x), y: F64(@y) } * grid_spacing }
+
+// Columns run from A to O and rows from 1 to 15, so the middle is H8.
+pub fn Site.name(self) -> Text { "{Char(u8(@x + 7) + 'A')}{@y + 8}" }
+
+// Counts the steps between two sites, where a diagonal step counts as one.
+pub fn Site.steps_to(self, other: Site) -> Int { max((@x - other.x).abs(), (@y - other.y).abs()) }
+
+pub data Layout { masses: Map<Site, Mass> = Map() }
+
+// The bodies are in the grid's order and not the order they were placed in. Otherwise a right guess
+// would add up its pulls in another order, round differently, and drift off the real path.
+pub fn Layout.bodies(self) -> List<Body> {
+  all_sites.filter_map(site => Body { at: site.point(), mass: try @masses.get(site) })
+}
+
+pub fn Layout.fly(self, launch: Launch) -> Flight { physics.fly(@bodies(), launch) }
+
+pub fn Layout.with_mass(self, site: Site, mass: Mass) -> Layout {
+  claim result.masses.get(site) == mass
+  claim every other: Site {
+    other == site or result.masses.get(other) == @masses.get(other)
+  }
+
+  var masses = @masses
+  masses[site] = mass
+  Layout { masses }
+}
+
+pub fn Layout.without(self, site: Site) -> Layout {
+  claim not result.masses.has(site)
+  claim every other: Site {
+    other == site or result.masses.get(other) == @masses.get(other)
+  }
+
+  var masses = @masses
+  _ = masses.swap_remove(site)
+  Layout { masses }
+}
+
+// Nothing moves if `to` is taken.
+pub fn Layout.with_move(self, from: Site, to: Site) -> Layout {
+  claim if @masses.has(to) { result == self } else { result.masses.get(to) == @masses.get(from) }
+
+  // No mass is ever swallowed by another, or left behind as a copy.
+  claim result.masses.size == @masses.size
+
+  mass = @masses.get(from) else return self
+  if @masses.has(to) { return self }
+  @without(from).with_mass(to, mass)
+}
+
+pub fn Layout.nearest_free_site(self, point: Vector) -> Site? {
+  all_sites.filter(site => not @masses.has(site)).min_by(site => site.point().distance_to(point))
+}
