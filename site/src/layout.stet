@@ -54,7 +54,7 @@ pub fn Layout.with_mass(self, site: Site, mass: Mass) -> Layout {
     other == site or result.masses.get(other) == @masses.get(other)
   }
 
-  var masses = @masses
+  var masses = copy @masses
   masses[site] = mass
   Layout { masses }
 }
@@ -65,7 +65,7 @@ pub fn Layout.without(self, site: Site) -> Layout {
     other == site or result.masses.get(other) == @masses.get(other)
   }
 
-  var masses = @masses
+  var masses = copy @masses
   _ = masses.swap_remove(site)
   Layout { masses }
 }

@@ -1,0 +1,25 @@
+import ./helpers { layout_of }
+
+test "a light planet on the fringe isn't enough to keep a cloud" {
+  expect is_worth_keeping(layout_of([(0, 0, 9), (7, 2, 6)]))
+  expect not is_worth_keeping(layout_of([(0, 0, 9), (7, 2, 1)]))
+}
+
+test "a guess that leaves out a planet never fits the sample passes" (id: CloudId) {
+  planets = Cloud(id).planets
+  for site, _ in planets.masses {
+    guess = planets.without(site)
+    fits = sample_launches.map(it => evidence.fit(planets.fly(it).outcome, guess.fly(it).outcome))
+    expect fits.count(fit => fit <= 70) >= 4
+  }
+}
+
+test "planets keep their distance, and are as heavy as their level says" (id: CloudId) {
+  planets = Cloud(id).planets.masses
+  for site, mass in planets {
+    expect mass >= id.level.lightest
+    expect planets.all(
+      (other, _) => other == site or site.point().distance_to(other.point()) >= 30.0
+    )
+  }
+}
