@@ -23,3 +23,9 @@ test "planets keep their distance, and are as heavy as their level says" (id: Cl
     )
   }
 }
+
+// Saved games and shared links name a cloud only by its id, so these must never change.
+test "an id always gives the same planets" {
+  expect Cloud(CloudId { level: :spark, number: 5 }).planets == layout_of([(3, 1, 8)])
+  expect Cloud(CloudId { level: :twins, number: 4 }).planets == layout_of([(-2, -1, 7), (3, -2, 5)])
+}

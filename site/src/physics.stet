@@ -6,7 +6,7 @@ pub const cloud_radius = 100.0
 
 // A beacon that's still inside after this many days has run out of power, and never comes out.
 pub const battery_days = 60
-pub const steps_per_day = 20
+pub const steps_per_day = 30
 
 const step_days = 1.0 / F64(steps_per_day)
 const gravity = 80.0
@@ -19,7 +19,7 @@ pub type Speed = Int where 4 <= it <= 20
 // Something that pulls on beacons, and stops those that hit it.
 pub data Body { at: Vector, mass: Mass }
 
-pub fn Body.radius(self) -> F64 { 2.4 + 0.3 * F64(@mass) }
+pub fn Body.radius(self) -> F64 { 1.8 + 0.2 * F64(@mass) }
 
 // `bearing` is where on the rim a beacon starts, and `angle` is how far to the right of the cloud's
 // middle it's aimed.
