@@ -42,8 +42,10 @@ pub data Layout { masses: Map<Site, Mass> = Map() }
 
 // The bodies are in the grid's order and not the order they were placed in. Otherwise a right guess
 // would add up its pulls in another order, round differently, and drift off the real path.
-pub fn Layout.bodies(self) -> List<Body> {
-  all_sites.filter_map(site => Body { at: site.point(), mass: try @masses.get(site) })
+pub fn Layout.bodies(self) -> List<Body> { @bodies_at(all_sites) }
+
+fn Layout.bodies_at(self, sites: [Site]) -> List<Body> {
+  sites.filter_map(site => Body { at: site.point(), mass: try @masses.get(site) })
 }
 
 pub fn Layout.fly(self, launch: Launch) -> Flight { physics.fly(@bodies(), launch) }
@@ -84,4 +86,14 @@ pub fn Layout.with_move(self, from: Site, to: Site) -> Layout {
 
 pub fn Layout.nearest_free_site(self, point: Vector) -> Site? {
   all_sites.filter(site => not @masses.has(site)).min_by(site => site.point().distance_to(point))
+}
+
+// This goes by induction over the sites.
+pub proof fn equal_layouts_have_the_same_bodies(a: Layout, b: Layout, sites: [Site]) {
+  require a == b
+  claim identical(a.bodies_at(sites), b.bodies_at(sites))
+
+  if sites.size > 0 {
+    equal_layouts_have_the_same_bodies(a, b, sites[..sites.size - 1])
+  }
 }
