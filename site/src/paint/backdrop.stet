@@ -1,0 +1,37 @@
+// The stars, and the scale round the rim.
+import random
+import ../physics { cloud_radius }
+import ../vector { Vector, toward }
+import ./brush { Brush }
+
+data Star { at: Vector, size: F64, phase: F64 }
+
+const stars: List<Star> = scatter_stars()
+
+fn scatter_stars() -> List<Star> {
+  var rng = random.new(7)
+  List.filled_by(320, _ => {
+    at = Vector { x: rng.float() * 560.0 - 280.0, y: rng.float() * 320.0 - 160.0 }
+    Star { at, size: 0.5 + rng.float().powi(5), phase: rng.float() * 100.0 }
+  })
+}
+
+pub fn draw_stars(brush: Brush, seconds: F64) {
+  for star in stars {
+    brightness = 0.5 + 0.25 * (seconds * 0.8 + star.phase).sin()
+    brush.disc(star.at, star.size * brush.pixel, "rgb(214 222 255 / {brightness.round_to(2)})")
+  }
+}
+
+pub fn draw_rim(brush: Brush) {
+  brush.ring(Vector {}, cloud_radius, "#c9c2ff55")
+  for bearing in 0..360 by 5 {
+    outward = toward(F64(bearing))
+    is_labeled = bearing % 30 == 0
+    tick = brush.pixel * (if is_labeled { 7.0 } else { 3.0 })
+    brush.line([outward * cloud_radius, outward * (cloud_radius + tick)], "#c9c2ff66")
+    if is_labeled {
+      brush.label("{bearing}°", outward * (cloud_radius + 21.0 * brush.pixel), "#76749c", size: 10)
+    }
+  }
+}
