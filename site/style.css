@@ -35,3 +35,57 @@ body { background: var(--space) }
 
 .masthead { grid-area: stage; z-index: 1; padding: 1.1rem 1.4rem; pointer-events: none }
 .masthead h1 { max-width: 9em; font-size: 1.6rem; font-weight: 400; line-height: 1.1 }
+
+/* The console */
+
+.console {
+  grid-area: console;
+  display: flex;
+  flex-direction: column;
+  overflow-y: auto;
+  background: var(--panel);
+  border-left: 1px solid var(--rule);
+  font-variant-numeric: tabular-nums;
+}
+
+.console > section {
+  display: flex;
+  flex-direction: column;
+  gap: 0.45rem;
+  padding: 0.8rem 1.1rem;
+  border-bottom: 1px solid var(--rule);
+}
+
+.console section > :is(header, footer) { display: flex; align-items: center; gap: 0.6rem }
+.console small, .supply { color: var(--muted-foreground) }
+
+.console h2 {
+  margin-right: auto;
+  font: 600 0.72rem var(--font-sans);
+  letter-spacing: 0.14em;
+  text-transform: uppercase;
+  color: #aaa6d6;
+}
+
+.launcher footer button { flex: none }
+.dial { display: grid; grid-template-columns: 3rem 1fr 4.4rem; align-items: center; gap: 0.5rem }
+.dial input { width: 100%; min-width: 0 }
+.dial b { text-align: right; font-weight: 500; white-space: nowrap }
+
+.console > .evidence { flex: 1 1 0; min-height: 11rem }
+.evidence .passes { min-height: 0; border: 0; --background: var(--panel); --card: var(--panel) }
+.passes :is(td, th) { padding: 0.25rem 0.35rem; font-size: 0.8rem; line-height: 1.3 }
+.passes tbody tr { cursor: pointer }
+.passes tr.chosen { --row-background: #20203a }
+.seen { color: var(--seen) }
+
+.pass-number {
+  width: 1.6rem;
+  height: 1.6rem;
+  border: 1px solid #55537c;
+  border-radius: 50%;
+  text-align: center;
+  font-weight: 600;
+}
+
+.pass-number[aria-pressed="true"] { background: white; color: var(--space) }

@@ -1,3 +1,4 @@
+import test_tabs { BrowserTab, TestColor, css, open_tab, wait }
 import ./layout { Layout, Site }
 
 // Each mass is written as (x, y, mass).
@@ -6,3 +7,33 @@ pub fn layout_of(masses: [(Int, Int, Int)]) -> Layout {
   for (x, y, mass) in masses { built = built.with_mass(Site { x, y }, mass) }
   built
 }
+
+// The first cloud hides one planet, of mass 6, at C10. That's (-50, 20) in the cloud's units. The
+// figures that page tests expect were worked out by a separate integrator, with a far finer step.
+pub fn open_game(address: Str = "/") -> BrowserTab {
+  tab = open_tab(address)
+  tab.set_frame_rate(4)
+  tab
+}
+
+pub fn send(tab: BrowserTab, bearing: Int, angle: Int, speed: Int) {
+  tab.type("From", "{bearing}")
+  tab.type("Angle", "{angle}")
+  tab.type("Speed", "{speed}")
+  tab.click("Send beacon")
+}
+
+// Converts a point in the cloud's units to pixels on the canvas, in a window of the usual size.
+pub fn pixel_of(tab: BrowserTab, x: F64, y: F64) -> (F64, F64) {
+  box = tab.bounding_box(css("canvas"))
+  scale = (box.height / 2.0 - 64.0) / 100.0
+  (box.width / 2.0 + x * scale, box.height / 2.0 + y * scale)
+}
+
+pub fn color_at(tab: BrowserTab, x: F64, y: F64) -> TestColor {
+  wait(300ms)
+  (left, top) = pixel_of(tab, x, y)
+  tab.color_at(css("canvas"), left, top)
+}
+
+pub const gold = TestColor { r: 0xff, g: 0xc4, b: 0x6b, a: 255 }

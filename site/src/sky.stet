@@ -1,7 +1,9 @@
 // The canvas, and the loop that paints it.
 import browser
 import ./paint/backdrop
-import ./paint/brush { begin_frame }
+import ./paint/brush { Brush, begin_frame }
+import ./paint/passes
+import ./paint/tools { draw_launcher }
 import ./paint/dust
 import ./survey
 
@@ -14,6 +16,18 @@ fn animate(canvas: HTMLCanvasElement) {
     backdrop.draw_stars(frame, seconds)
     dust.draw(frame, texture, seconds)
     backdrop.draw_rim(frame)
+    draw_launcher(frame, survey.aim)
+    draw_evidence(frame)
+  }
+}
+
+fn draw_evidence(frame: Brush) {
+  for pass in survey.readings {
+    passes.draw_marks(frame, pass, survey.chosen_pass == pass.number)
+  }
+
+  for voyage in survey.voyages {
+    passes.draw_voyage(frame, survey.readings[voyage.number - 1], voyage.days)
   }
 }
 

@@ -3,7 +3,7 @@
 import browser
 import math { tau }
 import ../camera { Camera }
-import ../vector { Vector }
+import ../vector { Vector, toward }
 
 // `pixel` is the length of one CSS pixel, in the cloud's units.
 pub data Brush { pen: CanvasRenderingContext2D, pixel: F64 }
@@ -73,4 +73,21 @@ fn Brush.stroke(self, color: Str, width: F64, dash: F64) {
   @pen.stroke_style = color
   @pen.line_width = width * @pixel
   @pen.stroke()
+}
+
+pub fn Brush.arrow(self, from: Vector, to: Vector, color: Str, width: F64 = 1.5) {
+  heading = (to - from).bearing()
+  barb = (3.0 + 2.0 * width) * @pixel
+  @line([from, to], color, width)
+  @line([to - toward(heading - 32.0) * barb, to, to - toward(heading + 32.0) * barb], color, width)
+}
+
+// `color` has to be written as #rrggbb.
+pub fn Brush.glow(self, at: Vector, radius: F64, color: Str) {
+  light = @pen.create_radial_gradient(at.x, at.y, 0, at.x, at.y, radius)
+  light.add_color_stop(0, "{color}cc")
+  light.add_color_stop(0.35, "{color}44")
+  light.add_color_stop(1, "{color}00")
+  @pen.fill_style = light
+  @pen.fill_rect(at.x - radius, at.y - radius, 2.0 * radius, 2.0 * radius)
 }

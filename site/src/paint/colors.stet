@@ -1,0 +1,7 @@
+// The first three are also in style.css.
+pub const seen = "#ffc46b"
+pub const predicted = "#7fe3ff"
+pub const matched = "#8dffb8"
+pub const lost = "#ff8296"
+pub const launcher = "#ffffff"
+pub const ink = "#0b0a1a"

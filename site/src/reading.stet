@@ -1,0 +1,23 @@
+// What the player knows about one beacon.
+import ./physics { Exit, Launch, Outcome, battery_days }
+import ./vector { turn_between }
+
+// Beacons are numbered from 1. `seen` is none while the beacon is still awaited.
+pub data Reading { number: Int, launch: Launch, seen: Outcome? }
+
+// A beacon that was sent this many days ago.
+pub data Voyage { number: Int, days: F64 = 0.0 }
+
+// A voyage is kept this long after its news, while the beacon flies off.
+pub const afterglow_days = 10.0
+
+// A beacon is given up for lost only when its battery must be flat, so the wait is no clue to when
+// it crashed.
+pub fn day_of_news(outcome: Outcome) -> F64 {
+  if outcome is :emerged(exit) { exit.days } else { F64(battery_days) }
+}
+
+// Returns how many degrees to its right a beacon was turned.
+pub fn bend(launch: Launch, exit: Exit) -> F64 {
+  turn_between(launch.heading(), exit.velocity.bearing())
+}
