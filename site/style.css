@@ -60,7 +60,7 @@ body { background: var(--space) }
 .console small, .supply { color: var(--muted-foreground) }
 
 .console h2 {
-  margin-right: auto;
+  margin: 0 auto 0 0;
   font: 600 0.72rem var(--font-sans);
   letter-spacing: 0.14em;
   text-transform: uppercase;
@@ -73,11 +73,18 @@ body { background: var(--space) }
 .dial b { text-align: right; font-weight: 500; white-space: nowrap }
 
 .console > .evidence { flex: 1 1 0; min-height: 11rem }
-.evidence .passes { min-height: 0; border: 0; --background: var(--panel); --card: var(--panel) }
+.evidence .passes { min-height: 0; border: 0 }
+.passes tr { --row-background: var(--panel) }
+.passes th { background: var(--panel) }
 .passes :is(td, th) { padding: 0.25rem 0.35rem; font-size: 0.8rem; line-height: 1.3 }
 .passes tbody tr { cursor: pointer }
 .passes tr.chosen { --row-background: #20203a }
+.passes .sent { font-size: 0.72rem }
 .seen { color: var(--seen) }
+.predicted { color: var(--predicted) }
+.matched { color: var(--matched) }
+.legend { font-size: 0.75rem }
+.legend::before { content: "● " }
 
 .pass-number {
   width: 1.6rem;
@@ -89,3 +96,12 @@ body { background: var(--space) }
 }
 
 .pass-number[aria-pressed="true"] { background: white; color: var(--space) }
+
+.console .trials > header { gap: 0.2rem }
+.trial-list { display: flex; flex-wrap: wrap; align-items: center; gap: 0.3rem; min-height: 1.8rem }
+.trial { padding: 0.2rem 0.55rem; border-radius: 1rem; font-size: 0.8rem }
+.masses { display: grid; grid-template-columns: 3.25rem repeat(9, 1fr); align-items: center; gap: 0.25rem }
+.masses button { height: 1.9rem; border-radius: 0.4rem; text-align: center; font-weight: 600 }
+.trial, .masses button { border: 1px solid #2d5266; color: var(--predicted) }
+.masses button:disabled { opacity: 0.35 }
+.trials [aria-pressed="true"] { background: var(--predicted); color: var(--space) }

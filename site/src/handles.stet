@@ -1,6 +1,6 @@
 // Where the things that can be pressed are, for both painting and the pointer. `pixel` is the
 // length of one pixel, in the cloud's units.
-import ./physics { Launch, Outcome, cloud_radius }
+import ./physics { Body, Launch, Outcome, cloud_radius }
 import ./vector { Vector, toward }
 
 // The launcher's arrow is this long, and longer by so much for each km/s.
@@ -18,3 +18,6 @@ pub fn badge_point(launch: Launch, seen: Outcome, pixel: F64) -> Vector {
     :lost => toward(F64(launch.bearing)) * (cloud_radius + 27.0 * pixel)
   }
 }
+
+// A trial mass is its true size, unless that's too small to hold its number.
+pub fn trial_radius(body: Body, pixel: F64) -> F64 { max(body.radius(), 9.0 * pixel) }

@@ -37,3 +37,6 @@ pub fn color_at(tab: BrowserTab, x: F64, y: F64) -> TestColor {
 }
 
 pub const gold = TestColor { r: 0xff, g: 0xc4, b: 0x6b, a: 255 }
+pub const blue = TestColor { r: 0x7f, g: 0xe3, b: 0xff, a: 255 }
+
+pub fn trials_of(tab: BrowserTab) -> List<Text> { tab.texts(css(".trial")).sorted() }

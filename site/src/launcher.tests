@@ -22,7 +22,7 @@ test "a beacon that crashes on day 3 isn't given up until day 60" {
   wait(4.7s)
   expect tab.has_text(css("tbody"), "inside…")
   wait(1s)
-  expect tab.texts(css("td .seen")).join("") == "lost"
+  expect tab.texts(css("td .seen")) == ["lost", "–", "–", "–"]
 }
 
 test "a double click sends one beacon, and the eighth is the last" {

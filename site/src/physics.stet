@@ -37,6 +37,11 @@ pub type Outcome = emerged(Exit) | lost
 // `path` has the beacon's position at the start and after each step.
 pub data Flight { path: List<Vector>, outcome: Outcome }
 
+// Returns none once the flight is over.
+pub fn Flight.position_on(self, day: F64) -> Vector? {
+  @path.get(try (day * F64(steps_per_day)).to_int())
+}
+
 data Beacon { at: Vector, velocity: Vector }
 
 pub fn fly(bodies: [Body], launch: Launch) -> Flight {

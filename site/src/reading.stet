@@ -1,9 +1,15 @@
 // What the player knows about one beacon.
-import ./physics { Exit, Launch, Outcome, battery_days }
+import ./evidence { Percent }
+import ./physics { Exit, Flight, Launch, Outcome, battery_days }
 import ./vector { turn_between }
 
 // Beacons are numbered from 1. `seen` is none while the beacon is still awaited.
 pub data Reading { number: Int, launch: Launch, seen: Outcome? }
+
+// A real beacon, beside the flight that the trial masses predict for it.
+pub data Comparison { pass: Reading, predicted: Flight }
+
+pub fn Comparison.fit(self) -> Percent? { evidence.fit(try @pass.seen, @predicted.outcome) }
 
 // A beacon that was sent this many days ago.
 pub data Voyage { number: Int, days: F64 = 0.0 }

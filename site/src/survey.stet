@@ -1,4 +1,5 @@
 // The state of the survey that's under way.
+import ./layout { Layout }
 import ./cloud { CloudId }
 import ./game { Game }
 import ./physics { Launch }
@@ -33,6 +34,8 @@ fn days_since_news(voyage: Voyage) -> F64 {
 pub fn set_aim(launch: Launch) { @aim = launch }
 
 pub fn choose_pass(number: Int) { @chosen_pass = number }
+
+pub fn arrange(trials: Layout) { @current.arrange(trials) }
 
 pub fn send_beacon() {
   if not @current.send(@aim) { return }

@@ -1,6 +1,7 @@
 // The things that the player moves.
-import ../handles { arrow_tip }
-import ../physics { Launch }
+import ../handles { arrow_tip, trial_radius }
+import ../physics { Body, Launch }
+import ../layout { all_sites }
 import ./brush { Brush }
 import ./colors
 
@@ -13,4 +14,24 @@ pub fn draw_launcher(brush: Brush, aim: Launch) {
   brush.disc(start, 10.0 * brush.pixel, colors.ink)
   brush.ring(start, 10.0 * brush.pixel, colors.launcher, width: 2.5)
   brush.disc(start, 4.0 * brush.pixel, colors.launcher)
+}
+
+pub fn draw_grid(brush: Brush) {
+  for site in all_sites { brush.disc(site.point(), 1.1 * brush.pixel, "#ffffff38") }
+}
+
+pub fn draw_trial(brush: Brush, body: Body, is_chosen: Bool) {
+  radius = trial_radius(body, brush.pixel)
+  brush.glow(body.at, 7.0 + 1.3 * F64(body.mass), colors.predicted)
+  brush.disc(body.at, radius, if is_chosen { colors.predicted } else { colors.ink })
+  brush.ring(body.at, radius, colors.predicted, width: 2.0)
+  brush.label(
+    "{body.mass}",
+    body.at,
+    if is_chosen { colors.ink } else { colors.predicted },
+    size: 13,
+  )
+  if is_chosen {
+    brush.ring(body.at, radius + 5.0 * brush.pixel, colors.launcher, width: 1.5)
+  }
 }
