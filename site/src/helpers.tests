@@ -37,6 +37,28 @@ pub fn color_at(tab: BrowserTab, x: F64, y: F64) -> TestColor {
 }
 
 pub const gold = TestColor { r: 0xff, g: 0xc4, b: 0x6b, a: 255 }
+pub const green = TestColor { r: 0x8d, g: 0xff, b: 0xb8, a: 255 }
 pub const blue = TestColor { r: 0x7f, g: 0xe3, b: 0xff, a: 255 }
 
 pub fn trials_of(tab: BrowserTab) -> List<Text> { tab.texts(css(".trial")).sorted() }
+
+pub fn point_at(tab: BrowserTab, x: F64, y: F64) {
+  (left, top) = pixel_of(tab, x, y)
+  tab.point_at(css("canvas"), left, top)
+}
+
+pub fn press_at(tab: BrowserTab, x: F64, y: F64) {
+  point_at(tab, x, y)
+  tab.pointer_down()
+}
+
+pub fn release_at(tab: BrowserTab, x: F64, y: F64) {
+  point_at(tab, x, y)
+  tab.pointer_up()
+}
+
+pub fn place(tab: BrowserTab, x: F64, y: F64, mass: Int) {
+  press_at(tab, x, y)
+  tab.pointer_up()
+  tab.click("Mass {mass}")
+}

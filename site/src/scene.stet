@@ -32,9 +32,17 @@ pub fn draw(brush: Brush, texture: HTMLCanvasElement, seconds: F64) {
 }
 
 fn draw_trials(brush: Brush) {
+  if theory.landing is some(site) { tools.draw_landing(brush, site) }
   for body in theory.bodies {
-    tools.draw_trial(brush, body, theory.chosen?.point() == body.at)
+    if body != theory.chosen_body { tools.draw_trial(brush, body, false) }
   }
+
+  // A mass that has been carried out of the cloud pulls on nothing, and is drawn faintly.
+  chosen = theory.chosen_body else return
+  brush.faded(
+    if theory.bodies.has(chosen) { 1.0 } else { 0.4 },
+    () => tools.draw_trial(brush, chosen, true),
+  )
 }
 
 fn draw_evidence(brush: Brush) {

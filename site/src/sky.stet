@@ -1,5 +1,6 @@
 // The canvas, and the loop that paints it.
 import browser
+import ./gestures
 import ./paint/brush { begin_frame }
 import ./paint/dust
 import ./scene
@@ -15,5 +16,14 @@ fn animate(canvas: HTMLCanvasElement) {
 }
 
 pub view Sky() {
-  <canvas role="img" aria-label="The dust cloud" on.mount={await animate(element)}></canvas>
+  <canvas
+    role="img"
+    aria-label="The dust cloud"
+    style.cursor={gestures.cursor}
+    on.pointerdown={gestures.press(event)}
+    on.pointermove={gestures.move(event)}
+    on.pointerup={gestures.release(event)}
+    on.pointercancel={gestures.cancel()}
+    on.mount={await animate(element)}
+  ></canvas>
 }

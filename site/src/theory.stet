@@ -2,7 +2,7 @@
 import extra/undo
 import ./evidence { overall_fit }
 import ./layout { Layout, Site, site_at }
-import ./physics { Body, Mass, fly }
+import ./physics { Body, Mass, cloud_radius, fly }
 import ./reading { Comparison }
 import ./survey
 import ./vector { Vector }
@@ -11,6 +11,12 @@ import ./vector { Vector }
 pub const most_trials = 6
 const usual_mass = 5
 
+// A carried mass snaps to a site that's this near, so a match shows before it's put down.
+const snap_distance = 3.0
+
+data Hold { from: Site, at: Vector }
+
+var last_hold: Hold? = none
 var history = undo.History<Layout>.new()
 var last_chosen: Site? = none
 
@@ -29,13 +35,37 @@ pub live chosen: Site? = if @is_locked {
   @trials.masses.keys().last()
 }
 
-pub live bodies: List<Body> = @trials.bodies()
+// A carried mass stays in the layout until it's put down. The hold lapses if a key removes it.
+live hold: Hold? = if @last_hold?.from == @chosen { @last_hold } else { none }
+
+// Where the carried mass would settle. It's none outside the cloud, where masses are thrown away.
+pub live landing: Site? = if @hold is some(hold) and hold.at.length() <= cloud_radius {
+  @trials.without(hold.from).nearest_free_site(hold.at)
+} else {
+  none
+}
+
+pub live chosen_body: Body? = place_chosen()
+
+pub live bodies: List<Body> = @trials.bodies().filter_map(body => {
+  if @hold?.from.point() != body.at { body } else if @landing is none { none } else { @chosen_body }
+})
 
 pub live comparisons: List<Comparison> =
   survey.readings.map(pass => { Comparison { pass, predicted: fly(@bodies, pass.launch) } })
 
 pub live fits = @comparisons.filter_map(comparison => comparison.fit())
 pub live fit = overall_fit(@fits)
+
+fn place_chosen() -> Body? {
+  site = try @chosen
+  var at = @hold?.at else site.point()
+  if @landing is some(landing) and landing.point().distance_to(at) <= snap_distance {
+    at = landing.point()
+  }
+
+  Body { at, mass: try @trials.masses.get(site) }
+}
 
 fn arrange(next: Layout) {
   if @is_locked or next == @trials { return }
@@ -60,6 +90,33 @@ pub fn set_mass(mass: Mass) {
 
 pub fn remove_chosen() {
   if @chosen is some(site) { arrange(@trials.without(site)) }
+}
+
+// Returns the point that the mass is held by.
+pub fn pick_up(site: Site) -> Vector {
+  @last_chosen = site
+  @last_hold = Hold { from: site, at: site.point() }
+  site.point()
+}
+
+pub fn carry_to(point: Vector) {
+  if edit @last_hold is some(carried) { carried.at = point }
+}
+
+pub fn put_down() {
+  if @hold is not none {
+    if @landing is some(site) { move_chosen(site) } else { remove_chosen() }
+  }
+
+  @last_hold = none
+}
+
+pub fn put_back() { @last_hold = none }
+
+fn move_chosen(to: Site) {
+  from = @chosen else return
+  arrange(@trials.with_move(from, to))
+  @last_chosen = to
 }
 
 pub fn step_back() {

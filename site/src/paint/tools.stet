@@ -1,7 +1,7 @@
 // The things that the player moves.
 import ../handles { arrow_tip, trial_radius }
 import ../physics { Body, Launch }
-import ../layout { all_sites }
+import ../layout { Site, all_sites }
 import ./brush { Brush }
 import ./colors
 
@@ -34,4 +34,8 @@ pub fn draw_trial(brush: Brush, body: Body, is_chosen: Bool) {
   if is_chosen {
     brush.ring(body.at, radius + 5.0 * brush.pixel, colors.launcher, width: 1.5)
   }
+}
+
+pub fn draw_landing(brush: Brush, site: Site) {
+  brush.ring(site.point(), 4.5, colors.launcher, dash: 2.0)
 }

@@ -1,0 +1,11 @@
+test "taking hold of the launcher or its arrow doesn't change the aim" (aim: Launch) {
+  expect aimed_at(aim, arrow_tip(aim)) == aim
+  expect moved_to(aim, aim.start()) == aim
+}
+
+test "a mass that lies over the arrow's tip can still be picked up" {
+  aim = Launch { bearing: 270, angle: 0, speed: 19 }
+  trials = Layout {}.with_mass(Site { x: -7, y: 0 }, 5)
+  expect target_at(arrow_tip(aim), 0.3, aim, trials, []) == :trial(Site { x: -7, y: 0 })
+  expect target_at(arrow_tip(aim), 0.3, aim, none, []) == :arrow
+}
