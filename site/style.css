@@ -105,3 +105,40 @@ body { background: var(--space) }
 .trial, .masses button { border: 1px solid #2d5266; color: var(--predicted) }
 .masses button:disabled { opacity: 0.35 }
 .trials [aria-pressed="true"] { background: var(--predicted); color: var(--space) }
+
+.console > .verdict { padding-block: 1.2rem; outline: 0; background: linear-gradient(#221a3c, var(--panel)) }
+.verdict h2 { font: 1.45rem var(--font-heading); letter-spacing: 0; text-transform: none; color: white }
+.verdict ul { display: grid; gap: 0.25rem; margin: 0; padding: 0 }
+.verdict li { display: flex; justify-content: space-between; margin: 0 }
+.stars { font-size: 1.5rem; color: #45425f; white-space: nowrap }
+.earned { color: var(--seen); text-shadow: 0 0 0.8rem #ffc46b99 }
+.missed { color: #ff8296 }
+
+/* The verdict waits for the gale, so as not to spoil it. */
+@media (prefers-reduced-motion: no-preference) {
+  .verdict > * { animation: appear 0.8s 1.4s backwards }
+}
+
+@keyframes appear { from { opacity: 0 } }
+
+/* The strip under the cloud has a fixed height, so that new advice never resizes the canvas. */
+
+.coach {
+  grid-area: coach;
+  display: flex;
+  align-items: center;
+  gap: 1.2rem;
+  height: 5rem;
+  padding: 0 1.4rem;
+  background: var(--panel);
+  border-top: 1px solid var(--rule);
+  --gauge: var(--predicted);
+}
+
+.coach.solved { --gauge: var(--matched) }
+.coach > button { flex: none; height: 2.6rem }
+.solved .gale { background: var(--matched); color: var(--space); box-shadow: 0 0 1.4rem #8dffb866 }
+.gauge { flex: none; display: grid; gap: 0.15rem; width: 7.5rem; color: var(--gauge) }
+.gauge small { color: var(--muted-foreground); white-space: nowrap }
+.gauge-track { height: 5px; border-radius: 3px; overflow: hidden; background: var(--rule) }
+.gauge-track div { height: 100%; background: var(--gauge); transition: width 0.12s }

@@ -1,4 +1,8 @@
+import widgets/dialog
 import widgets/tooltips
+import ./finale
+import ./coach_bar { CoachBar }
+import ./verdict_panel { VerdictPanel }
 import ./trial_panel { TrialPanel }
 import ./launcher { Launcher }
 import ./pass_log { PassLog }
@@ -8,7 +12,14 @@ view Page() {
   <main class="observatory dark">
     <header class="masthead"><h1>"Worlds Inside the Dust"</h1></header>
     <div class="stage"><Sky/></div>
-    <div class="console"><Launcher/><TrialPanel/><PassLog/></div>
+    <CoachBar/>
+    <div class="console">
+      if finale.outcome is some(outcome) { <VerdictPanel outcome={outcome}/> }
+      <Launcher/>
+      if finale.outcome is none { <TrialPanel/> }
+      <PassLog/>
+    </div>
+    <dialog.ConfirmDialog/>
     <tooltips.Tooltips/>
   </main>
 }

@@ -44,6 +44,11 @@ pub fn send_beacon() {
   @chosen_pass = number
 }
 
+pub fn blow_dust_away() {
+  @current.blow_dust_away()
+  @voyages = []
+}
+
 task pass_time {
   run while not @voyages.is_empty()
 

@@ -2,6 +2,7 @@
 // away.
 import browser
 import extra/perlin { Noise }
+import ./gale
 import ../cloud { CloudId, Level }
 import ../physics { cloud_radius }
 import ./brush { Brush }
@@ -66,12 +67,19 @@ fn dust_at(x: F64, y: F64, noise: Noise, level: Level) -> (Color, F64) {
   (shadow + (tint - shadow) * light, thickness.pow(2.6 - 2.5 * billow))
 }
 
-pub fn draw(brush: Brush, texture: HTMLCanvasElement, seconds: F64) {
+pub fn draw(brush: Brush, texture: HTMLCanvasElement, seconds: F64, cleared: F64) {
+  radius = reach * (1.0 + 1.4 * cleared * cleared)
+
   // Two copies turn at different rates, so the dust seems to churn.
   for (opacity, turn) in [(1.0, seconds * 0.012), (0.3, 2.0 + seconds * 0.03)] {
-    brush.faded(opacity, () => {
-      brush.pen.rotate(turn)
-      brush.pen.draw_image(texture, -reach, -reach, 2.0 * reach, 2.0 * reach)
+    brush.faded(opacity * (1.0 - cleared * cleared), () => {
+      brush.pen.rotate(turn + 0.5 * cleared * cleared)
+      brush.pen.draw_image(texture, -radius, -radius, 2.0 * radius, 2.0 * radius)
     })
+  }
+
+  if cleared > 0.0 {
+    gale.hollow_out(brush, cleared)
+    gale.draw_motes(brush, cleared)
   }
 }
