@@ -135,6 +135,7 @@ body { background: var(--space) }
   --gauge: var(--predicted);
 }
 
+.coach p { flex: 1; margin: 0; line-height: 1.35 }
 .coach.solved { --gauge: var(--matched) }
 .coach > button { flex: none; height: 2.6rem }
 .solved .gale { background: var(--matched); color: var(--space); box-shadow: 0 0 1.4rem #8dffb866 }

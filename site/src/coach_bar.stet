@@ -1,8 +1,17 @@
 // The strip under the cloud.
 import icons { Icon }
+import ./advice { Progress }
 import ./finale
 import ./survey
 import ./theory
+
+live progress = Progress {
+  level: survey.current.id().level,
+  passes: theory.comparisons,
+  chosen: survey.chosen_pass,
+  trial_count: theory.bodies.size,
+  beacons_left: survey.current.beacons_left(),
+}
 
 pub view CoachBar() {
   <div class="coach" class.solved={theory.fit == 100}>
@@ -11,7 +20,10 @@ pub view CoachBar() {
       <div class="gauge-track"><div style.width="{theory.fit}%"></div></div>
       <small>"{theory.fits.count(fit => fit == 100)} of {theory.fits.size} matched"</small>
     </div>
-    if not survey.current.is_revealed {
+    if survey.current.is_revealed {
+      <p>"The gold paths are where your beacons really flew."</p>
+    } else {
+      <p role="status">{@progress.advice()}</p>
       <button class="gale" on.click={finale.blow_dust_away()}>
         <Icon name={icons.wind}/>"Blow the dust away"
       </button>

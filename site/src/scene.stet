@@ -37,7 +37,9 @@ pub fn draw(brush: Brush, texture: HTMLCanvasElement, seconds: F64) {
 fn draw_predictions(brush: Brush) {
   tools.draw_grid(brush)
   for comparison in theory.comparisons {
-    predictions.draw(brush, comparison, survey.chosen_pass == comparison.pass.number)
+    is_chosen = survey.chosen_pass == comparison.pass.number
+    if comparison.fit() != 100 { passes.draw_hint(brush, comparison.pass, is_chosen) }
+    predictions.draw(brush, comparison, is_chosen)
   }
 }
 

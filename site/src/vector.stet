@@ -14,6 +14,8 @@ pub fn turn_between(from: F64, to: F64) -> F64 { (to - from + 180.0).floor_mod(3
 
 pub fn Vector.dot(self, other: Vector) -> F64 { @x * other.x + @y * other.y }
 
+pub fn Vector.cross(self, other: Vector) -> F64 { @x * other.y - @y * other.x }
+
 pub fn Vector.length(self) -> F64 { @dot(self).sqrt() }
 
 pub fn Vector.distance_to(self, other: Vector) -> F64 { (other - self).length() }

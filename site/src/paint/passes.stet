@@ -1,4 +1,5 @@
 // The marks that beacons leave round the rim.
+import ../hint { hint_from }
 import ../handles { badge_point }
 import ../reading { Reading, afterglow_days, day_of_news }
 import ../vector { Vector, toward }
@@ -30,6 +31,18 @@ pub fn draw_marks(brush: Brush, pass: Reading, is_chosen: Bool) {
     brush.disc(badge, 9.0 * brush.pixel, colors.ink)
     brush.ring(badge, 9.0 * brush.pixel, color, width: 1.5, dash: 2.0)
     brush.label("{pass.number}", badge, color)
+  }
+}
+
+pub fn draw_hint(brush: Brush, pass: Reading, is_chosen: Bool) {
+  some(:emerged(exit)) = pass.seen else return
+  found = hint_from(pass.launch, exit) else return
+  brush.faded(if is_chosen { 1.0 } else { 0.4 }, () => {
+    brush.beam(found.corner, found.pull, 17.0, 75.0, colors.seen)
+  })
+
+  if is_chosen {
+    brush.line([pass.launch.start(), found.corner, exit.at], "{colors.seen}88", dash: 1.0)
   }
 }
 
