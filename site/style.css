@@ -33,8 +33,23 @@ body { background: var(--space) }
   outline-offset: -2px;
 }
 
-.masthead { grid-area: stage; z-index: 1; padding: 1.1rem 1.4rem; pointer-events: none }
-.masthead h1 { max-width: 9em; font-size: 1.6rem; font-weight: 400; line-height: 1.1 }
+/* The masthead lies over the corners of the canvas, and lets presses through. */
+.masthead {
+  grid-area: stage;
+  z-index: 1;
+  align-self: start;
+  display: flex;
+  align-items: start;
+  gap: 0.25rem;
+  padding: 1rem 1.2rem;
+  pointer-events: none;
+}
+
+.masthead button { flex: none; pointer-events: auto }
+.masthead hgroup { margin-right: auto }
+.masthead h1 { font-size: 1.45rem; font-weight: 400; line-height: 1.1; letter-spacing: 0 }
+.masthead p { display: grid; color: #aaa6d6 }
+.masthead b { color: var(--seen); font-weight: 500 }
 
 /* The console */
 
@@ -143,3 +158,27 @@ body { background: var(--space) }
 .gauge small { color: var(--muted-foreground); white-space: nowrap }
 .gauge-track { height: 5px; border-radius: 3px; overflow: hidden; background: var(--rule) }
 .gauge-track div { height: 100%; background: var(--gauge); transition: width 0.12s }
+
+/* Dialogs */
+
+dialog { background: var(--panel); border: 1px solid var(--rule) }
+dialog h2 { font-size: 1.4rem; font-weight: 400; letter-spacing: 0 }
+
+.levels { display: grid; grid-template-columns: 1fr 1fr; gap: 0.6rem }
+
+.level {
+  display: grid;
+  align-content: end;
+  min-height: 8rem;
+  padding: 0.8rem;
+  border: 1px solid var(--rule);
+  border-radius: 0.6rem;
+  background: radial-gradient(circle at 82% 12%, var(--tints), transparent 68%) var(--space);
+}
+
+.level:hover { border-color: var(--seen) }
+.level b { font: 1.25rem var(--font-heading) }
+.level-spark { --tints: #c8623e, #7c2e8099 36% }
+.level-twins { --tints: #b84286, #3e3eb099 36% }
+.level-nursery { --tints: #247c92, #803ca899 36% }
+.level-deep { --tints: #ac2c3a, #2c307c99 36% }

@@ -1,5 +1,7 @@
 import widgets/dialog
 import widgets/tooltips
+import ./masthead { Masthead }
+import ./survey
 import ./finale
 import ./coach_bar { CoachBar }
 import ./verdict_panel { VerdictPanel }
@@ -10,8 +12,8 @@ import ./sky { Sky }
 
 view Page() {
   <main class="observatory dark">
-    <header class="masthead"><h1>"Worlds Inside the Dust"</h1></header>
-    <div class="stage"><Sky/></div>
+    <Masthead/>
+    <div class="stage"><Sky key={survey.current.id().code()}/></div>
     <CoachBar/>
     <div class="console">
       if finale.outcome is some(outcome) { <VerdictPanel outcome={outcome}/> }

@@ -21,6 +21,8 @@ pub type CloudNumber = Int where 1 <= it <= 99_999
 pub data CloudId { level: Level, number: CloudNumber }
 pub CloudId is Json
 
+pub fn CloudId.code(self) -> Text { "{@level.name}-{@number}" }
+
 // Planets that are closer than this many steps would pass for one.
 const least_separation = 3
 

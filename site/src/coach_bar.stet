@@ -1,5 +1,6 @@
 // The strip under the cloud.
 import icons { Icon }
+import ./session
 import ./advice { Progress }
 import ./finale
 import ./survey
@@ -22,6 +23,14 @@ pub view CoachBar() {
     </div>
     if survey.current.is_revealed {
       <p>"The gold paths are where your beacons really flew."</p>
+      // It waits for the gale, or a double click would skip the whole finale.
+      <button
+        class="primary"
+        disabled={finale.cleared < 1.0}
+        on.click={session.start_new(session.next_level)}
+      >
+        "Next cloud: {session.next_level.title}"
+      </button>
     } else {
       <p role="status">{@progress.advice()}</p>
       <button class="gale" on.click={finale.blow_dust_away()}>

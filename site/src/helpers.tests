@@ -62,3 +62,13 @@ pub fn place(tab: BrowserTab, x: F64, y: F64, mass: Int) {
   tab.pointer_up()
   tab.click("Mass {mass}")
 }
+
+pub fn cloud_name(tab: BrowserTab) -> Text { tab.texts(css(".masthead p")).join("") }
+
+pub fn solve_first_cloud(tab: BrowserTab) {
+  tab.click("Send beacon")
+  wait(2s)
+  place(tab, -50.0, 20.0, 6)
+  tab.double_click("Blow the dust away")
+  wait(4s)
+}

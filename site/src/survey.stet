@@ -31,6 +31,13 @@ fn days_since_news(voyage: Voyage) -> F64 {
   voyage.days - day_of_news(@current.passes[voyage.number - 1].outcome)
 }
 
+pub fn open(opened: Game) {
+  @voyages = []
+  @current = opened
+  @aim = opened.passes.last()?.launch else first_aim
+  @chosen_pass = if opened.passes.is_empty() { none } else { opened.passes.size }
+}
+
 pub fn set_aim(launch: Launch) { @aim = launch }
 
 pub fn choose_pass(number: Int) { @chosen_pass = number }

@@ -128,3 +128,5 @@ pub fn step_forward() {
   var later = copy @trials
   if @can_redo and @history.redo(edit later) { survey.arrange(later) }
 }
+
+pub fn forget_history() { @history.clear() }

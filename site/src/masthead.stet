@@ -1,0 +1,20 @@
+import icons { Icon }
+import ./advice { planet_count }
+import ./cloud_picker { CloudPicker }
+import ./survey
+
+pub view Masthead() {
+  var is_picking = false
+  live id = survey.current.id()
+
+  <header class="masthead">
+    <hgroup>
+      <h1>"Worlds Inside the Dust"</h1>
+      <p><span>"{@id.level.title} no. {@id.number}"</span>" "<b>{planet_count(@id.level)}</b></p>
+    </hgroup>
+    <button class="small" on.click={@is_picking = true}>
+      <Icon name={icons.sparkles}/>"New cloud"
+    </button>
+  </header>
+  if @is_picking { <CloudPicker on.close={@is_picking = false}/> }
+}

@@ -1,0 +1,43 @@
+// Moving from one cloud to another.
+import widgets/dialog
+import ./cloud { CloudId, Level }
+import ./finale
+import ./game { Game }
+import ./gestures
+import ./survey
+import ./theory
+
+live is_under_way = not survey.current.is_revealed and not survey.current.passes.is_empty()
+
+// A perfect survey leads on to the next level, and any other to another try at this one.
+pub live next_level: Level = if finale.outcome?.stars == 3 {
+  Level.all.get(Int(survey.current.id().level) + 1) else survey.current.id().level
+} else {
+  survey.current.id().level
+}
+
+pub action start_new(level: Level) {
+  skip if running
+
+  await switch_to(CloudId { level, number: 1 + Random.below(99_999) })
+}
+
+fn switch_to(id: CloudId) {
+  if not @is_under_way or await may_abandon() { open(Game(id)) }
+}
+
+fn may_abandon() -> Bool {
+  await dialog.confirm(
+    "Leave this cloud?",
+    detail: "The evidence that you've gathered here will be lost.",
+    accept: "Leave",
+    decline: "Stay",
+    is_destructive: true,
+  )
+}
+
+fn open(opened: Game) {
+  gestures.cancel()
+  survey.open(opened)
+  theory.forget_history()
+}

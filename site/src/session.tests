@@ -1,0 +1,32 @@
+import test_tabs { css, wait }
+import ./helpers { cloud_name, color_at, open_game, solve_first_cloud, trials_of }
+
+with test_tabs
+
+test "leaving a survey that's under way needs a yes, and leaves nothing of it behind" {
+  tab = open_game()
+  tab.click("Add mass")
+  tab.click("Send beacon")
+  tab.click("New cloud")
+  tab.click(css(".level", showing: "3 to 5 planets, 24 beacons"))
+  tab.click("Stay")
+  expect cloud_name(tab) == "First light no. 3 1 planet" and tab.is_visible("7 beacons left")
+
+  tab.click("New cloud")
+  tab.click(css(".level", showing: "Deep dust"))
+  tab.click("Leave")
+  wait(1s)
+  expect cloud_name(tab).starts_with("Deep dust") and tab.is_visible("24 beacons left")
+  expect trials_of(tab).is_empty() and tab.is_disabled("Undo") and tab.count(css(".sent")) == 0
+}
+
+test "a perfect survey leads to the next level, with its dust whole" {
+  tab = open_game()
+  solve_first_cloud(tab)
+  tab.click("Next cloud: Twins")
+  expect cloud_name(tab).ends_with("2 planets") and tab.count(css(".verdict")) == 0
+  expect color_at(tab, 50.0, 20.0).a == 255
+  tab.click("Blow the dust away")
+  tab.click("Blow it away")
+  expect tab.is_visible("Next cloud: Twins")
+}
