@@ -15,6 +15,8 @@ pub view CloudPicker(on.close) {
     <div class="levels">
       for level in Level.all {
         <button class="plain level level-{level.name}" on.click={pick(level)}>
+          solved = session.solved_count(level)
+          if solved > 0 { <small class="earned">"★ {solved} solved"</small> }
           <b>{level.title}</b>
           <small>"{planet_count(level)}, {beacon_supply(level)} beacons"</small>
         </button>

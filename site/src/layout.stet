@@ -1,5 +1,6 @@
 // Masses on a grid. The hidden planets are one Layout and the player's trial masses are another.
 // The grid is what lets a guess be exactly right, which a slow, chaotic pass demands.
+import json { Json }
 import ./physics { Body, Flight, Launch, Mass }
 import ./vector { Vector }
 
@@ -9,6 +10,7 @@ pub type GridIndex = Int where -7 <= it <= 7
 
 // A point of the grid. They all lie well inside the cloud.
 pub data Site { x: GridIndex, y: GridIndex } where x * x + y * y <= 53
+pub Site is Json
 
 pub const all_sites: List<Site> = list_sites()
 

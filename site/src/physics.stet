@@ -1,5 +1,6 @@
 // How a beacon flies. Real beacons and predicted ones both go through `fly`, and there's no other
 // physics. Times are in days and speeds in km/s, so a unit of length is a day's travel at 1 km/s.
+import json { Json }
 import ./vector { Vector, toward }
 
 pub const cloud_radius = 100.0
@@ -24,6 +25,7 @@ pub fn Body.radius(self) -> F64 { 1.8 + 0.2 * F64(@mass) }
 // `bearing` is where on the rim a beacon starts, and `angle` is how far to the right of the cloud's
 // middle it's aimed.
 pub data Launch { bearing: Bearing, angle: Angle, speed: Speed }
+pub Launch is Json
 
 pub fn Launch.start(self) -> Vector { toward(F64(@bearing)) * cloud_radius }
 

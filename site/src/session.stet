@@ -1,11 +1,21 @@
-// Moving from one cloud to another.
+// Moving from one cloud to another, and keeping the survey between visits.
+import storage
 import widgets/dialog
+import ./notebook { Notebook }
 import ./cloud { CloudId, Level }
 import ./finale
 import ./game { Game }
 import ./gestures
 import ./survey
 import ./theory
+
+// Every tab shows the same survey, so that none can save over another's work.
+live saved =
+  storage.slot("survey", Notebook { id: survey.first_cloud }, on.outside_change: resume())
+
+live solved = storage.slot("solved", List<CloudId>())
+
+var has_resumed = false
 
 live is_under_way = not survey.current.is_revealed and not survey.current.passes.is_empty()
 
@@ -15,6 +25,26 @@ pub live next_level: Level = if finale.outcome?.stars == 3 {
 } else {
   survey.current.id().level
 }
+
+task arrive {
+  resume()
+  @has_resumed = true
+}
+
+task keep_saved {
+  run while @has_resumed
+  restart on survey.current
+
+  latest = Notebook(survey.current)
+  if latest != @saved.value { @saved.set(latest) }
+  if finale.outcome?.stars == 3 {
+    @solved.change(ids => if not ids.has(latest.id) { ids.push(latest.id) })
+  }
+}
+
+fn resume() { open(@saved.value.replay()) }
+
+pub fn solved_count(level: Level) -> Int { @solved.value.count(id => id.level == level) }
 
 pub action start_new(level: Level) {
   skip if running

@@ -30,3 +30,42 @@ test "a perfect survey leads to the next level, with its dust whole" {
   tab.click("Blow it away")
   expect tab.is_visible("Next cloud: Twins")
 }
+
+test "a reload keeps the evidence and the trial masses, even with a beacon still inside" {
+  tab = open_game()
+  tab.click("Add mass")
+  tab.click("Mass 7")
+  tab.click("Send beacon")
+  tab.reload()
+  expect trials_of(tab) == ["7 at H8"] and tab.is_visible("7 beacons left")
+  expect tab.texts(css("td .seen")) == ["105.5°", "10.7° R", "12.3", "15.6"]
+}
+
+test "a solved cloud stays solved, and is counted once" {
+  tab = open_game()
+  solve_first_cloud(tab)
+  tab.reload()
+  expect tab.is_visible("Exactly right")
+  tab.click("New cloud")
+  expect tab.texts(css(".level .earned")) == ["★ 1 solved"]
+}
+
+test "two tabs work on one survey" {
+  (one, other) = (open_game(), open_game())
+  one.click("Send beacon")
+  other.click("Add mass")
+  wait(2s)
+  for tab in [one, other] {
+    expect trials_of(tab) == ["5 at H8"] and tab.is_visible("7 beacons left")
+  }
+}
+
+test "a save that can't be read gives the first cloud" {
+  tab = open_game()
+  tab.store(:local, "survey", `{"id":{"level":"twins","number":4}}`)
+  tab.reload()
+  expect cloud_name(tab) == "Twins no. 4 2 planets"
+  tab.store(:local, "survey", `{"id":{"level":"twins","number":-4}}`)
+  tab.reload()
+  expect cloud_name(tab) == "First light no. 3 1 planet"
+}

@@ -6,7 +6,7 @@ import ./physics { Launch }
 import ./reading { Reading, Voyage, afterglow_days, day_of_news }
 
 // Everyone starts with this cloud, where the first beacon bends plainly.
-const first_cloud = CloudId { level: :spark, number: 3 }
+pub const first_cloud = CloudId { level: :spark, number: 3 }
 const first_aim = Launch { bearing: 270, angle: 0, speed: 16 }
 
 const days_per_second = 12.0

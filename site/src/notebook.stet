@@ -1,0 +1,36 @@
+// What's saved of a survey. It has only what the player did, so the planets aren't in it, and the
+// evidence is flown afresh when it's read.
+import json { Json }
+import ./cloud { CloudId }
+import ./game { Game }
+import ./layout { Layout, Site }
+import ./physics { Launch, Mass }
+
+pub data Trial { site: Site, mass: Mass }
+pub Trial is Json
+
+pub data Notebook {
+  id: CloudId,
+  launches: List<Launch> = [],
+  trials: List<Trial> = [],
+  is_revealed: Bool = false,
+}
+
+pub Notebook is Json
+
+pub fn Notebook.new(survey: Game) -> Notebook {
+  Notebook {
+    id: survey.id(),
+    launches: survey.passes.map(pass => pass.launch),
+    trials: survey.trials.masses.map((site, mass) => Trial { site, mass }),
+    is_revealed: survey.is_revealed,
+  }
+}
+
+pub fn Notebook.replay(self) -> Game {
+  var survey = Game(@id)
+  for launch in @launches { _ = survey.send(launch) }
+  survey.arrange(Layout { masses: Map.of(@trials, trial => (trial.site, trial.mass)) })
+  if @is_revealed { survey.blow_dust_away() }
+  survey
+}
