@@ -1,4 +1,5 @@
 import widgets/dialog
+import widgets/toasts
 import widgets/tooltips
 import ./masthead { Masthead }
 import ./survey
@@ -22,6 +23,7 @@ view Page() {
       <PassLog/>
     </div>
     <dialog.ConfirmDialog/>
+    <toasts.ToastList/>
     <tooltips.Tooltips/>
   </main>
 }

@@ -23,6 +23,11 @@ pub CloudId is Json
 
 pub fn CloudId.code(self) -> Text { "{@level.name}-{@number}" }
 
+pub fn read_code(code: Str) -> CloudId? {
+  (name, some(digits)) = code.cut('-') else return none
+  CloudId { level: try Level.from_name(name), number: try CloudNumber.of(try digits.to_int()) }
+}
+
 // Planets that are closer than this many steps would pass for one.
 const least_separation = 3
 

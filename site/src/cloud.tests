@@ -29,3 +29,7 @@ test "an id always gives the same planets" {
   expect Cloud(CloudId { level: :spark, number: 5 }).planets == layout_of([(3, 1, 8)])
   expect Cloud(CloudId { level: :twins, number: 4 }).planets == layout_of([(-2, -1, 7), (3, -2, 5)])
 }
+
+test "a cloud's code reads back" (id: CloudId) { expect read_code(id.code()) == id }
+
+expect read_code(each("", "twins", "twins-0", "twins-100000", "moon-4", "twins-4x")) is none

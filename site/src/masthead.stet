@@ -1,4 +1,5 @@
 import icons { Icon }
+import ./session
 import ./advice { planet_count }
 import ./cloud_picker { CloudPicker }
 import ./survey
@@ -12,6 +13,14 @@ pub view Masthead() {
       <h1>"Worlds Inside the Dust"</h1>
       <p><span>"{@id.level.title} no. {@id.number}"</span>" "<b>{planet_count(@id.level)}</b></p>
     </hgroup>
+    <button
+      class="ghost icon small"
+      aria-label="Copy a link to this cloud"
+      data-tip="Copy a link to this cloud"
+      on.click={session.copy_link()}
+    >
+      <Icon name={icons.link}/>
+    </button>
     <button class="small" on.click={@is_picking = true}>
       <Icon name={icons.sparkles}/>"New cloud"
     </button>

@@ -1,8 +1,11 @@
 // Moving from one cloud to another, and keeping the survey between visits.
+import browser
+import router
 import storage
 import widgets/dialog
+import widgets/toasts
 import ./notebook { Notebook }
-import ./cloud { CloudId, Level }
+import ./cloud { CloudId, Level, read_code }
 import ./finale
 import ./game { Game }
 import ./gestures
@@ -29,6 +32,28 @@ pub live next_level: Level = if finale.outcome?.stars == 3 {
 task arrive {
   resume()
   @has_resumed = true
+  if router.query("cloud") is some(code) { await follow_link(code) }
+}
+
+fn follow_link(code: Text) {
+  match read_code(code) {
+    none => toasts.show("That link doesn't name a cloud.", kind: :warning)
+    some(id) => if id != survey.current.id() { await switch_to(id) }
+  }
+
+  // Otherwise a reload would go back to the link's cloud, long after it was left.
+  router.replace("/")
+}
+
+pub action copy_link() {
+  skip if running
+
+  link = "{window.origin}{window.location.pathname}?cloud={survey.current.id().code()}"
+  if await Clipboard.write(link) {
+    toasts.show("Link copied. It opens this same cloud.", kind: :success)
+  } else {
+    toasts.show("This cloud's link is {link}", duration: 0s)
+  }
 }
 
 task keep_saved {

@@ -69,3 +69,24 @@ test "a save that can't be read gives the first cloud" {
   tab.reload()
   expect cloud_name(tab) == "First light no. 3 1 planet"
 }
+
+test "a link opens its cloud, and can be copied again" {
+  tab = open_game(address: "/?cloud=twins-4")
+  expect cloud_name(tab) == "Twins no. 4 2 planets" and tab.address() == "/"
+  tab.click("Copy a link to this cloud")
+  expect tab.copied() is some(link) and link.ends_with("/?cloud=twins-4")
+}
+
+test "a link never wipes a survey without asking" {
+  tab = open_game()
+  tab.click("Send beacon")
+  tab.visit("/?cloud=spark-3")
+  tab.visit("/?cloud=nonsense")
+  expect tab.is_visible("That link doesn't name a cloud.")
+  tab.visit("/?cloud=twins-4")
+  tab.click("Stay")
+  expect tab.is_visible("7 beacons left")
+  tab.visit("/?cloud=twins-4")
+  tab.click("Leave")
+  expect tab.is_visible("12 beacons left")
+}
