@@ -182,3 +182,7 @@ dialog h2 { font-size: 1.4rem; font-weight: 400; letter-spacing: 0 }
 .level-twins { --tints: #b84286, #3e3eb099 36% }
 .level-nursery { --tints: #247c92, #803ca899 36% }
 .level-deep { --tints: #ac2c3a, #2c307c99 36% }
+
+dialog.help { width: min(40rem, 100vw - 2rem); max-width: none }
+.help li + li { margin-top: 0.5rem }
+.help h2 { outline: 0 }

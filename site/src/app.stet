@@ -1,6 +1,7 @@
 import widgets/dialog
 import widgets/toasts
 import widgets/tooltips
+import ./keyboard
 import ./masthead { Masthead }
 import ./survey
 import ./finale
@@ -12,7 +13,7 @@ import ./pass_log { PassLog }
 import ./sky { Sky }
 
 view Page() {
-  <main class="observatory dark">
+  <main class="observatory dark" on.keydown={keyboard.press(event)}>
     <Masthead/>
     <div class="stage"><Sky key={survey.current.id().code()}/></div>
     <CoachBar/>

@@ -73,7 +73,13 @@ view Dial(label: Str, low: Int, high: Int, setting: Int, shown: Str, on.turn: In
       max={high}
       value={setting}
       on.input={on.turn(value)}
+      on.keydown={keep_arrow_keys(event)}
     />
     <b>{shown}</b>
   </div>
+}
+
+// The page would otherwise take them, to move a trial mass.
+fn keep_arrow_keys(event: KeyEvent) {
+  if event.key.starts_with("Arrow") { event.stop_propagation() }
 }

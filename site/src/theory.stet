@@ -113,6 +113,13 @@ pub fn put_down() {
 
 pub fn put_back() { @last_hold = none }
 
+// Moves the chosen mass to the next free site in a direction, if there is one.
+pub fn nudge(x: Int, y: Int) {
+  var site = @chosen else return
+  while @trials.masses.has(site) { site = site_at(site.x + x, site.y + y) else return }
+  move_chosen(site)
+}
+
 fn move_chosen(to: Site) {
   from = @chosen else return
   arrange(@trials.with_move(from, to))
