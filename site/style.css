@@ -14,7 +14,7 @@
   --font-heading: "Iowan Old Style", "Palatino Linotype", Palatino, Georgia, serif;
 }
 
-body { background: var(--space) }
+body, .observatory { background: var(--space) }
 
 .observatory {
   display: grid;
@@ -186,3 +186,32 @@ dialog h2 { font-size: 1.4rem; font-weight: 400; letter-spacing: 0 }
 dialog.help { width: min(40rem, 100vw - 2rem); max-width: none }
 .help li + li { margin-top: 0.5rem }
 .help h2 { outline: 0 }
+
+/* Smaller screens */
+
+@media (max-width: 1180px) {
+  .observatory { grid-template-columns: minmax(0, 1fr) 24rem }
+  .coach { flex-wrap: wrap; align-content: center; justify-content: space-between; gap: 0.2rem; height: 8.2rem; padding: 0 1.1rem }
+  .coach p { order: -1; flex: 100%; display: flex; align-items: center; height: 3lh; font-size: 0.83rem }
+}
+
+/* On a phone the cloud stays in view while the controls scroll under it. */
+@media (max-width: 700px), (max-width: 1000px) and (orientation: portrait), (max-height: 520px) {
+  html { scroll-padding-top: min(100vw, 54svh) }
+  .observatory { display: block; height: auto }
+  .masthead { padding: 0.7rem 1.1rem 0.2rem }
+  .masthead h1 { font-size: 1.1rem }
+  .masthead p { display: block; font-size: 0.8rem }
+  .stage { position: sticky; top: 0; z-index: 5; height: min(100vw, 54svh) }
+  .console { overflow: visible; border-left: 0 }
+  .console > .evidence { flex: none }
+  .masses button { height: 2.4rem }
+  .passes :is(td, th) { padding-inline: 0.15rem; font-size: 0.75rem }
+}
+
+/* On a phone that's held sideways, they scroll beside it. */
+@media (max-height: 520px) and (min-width: 640px) {
+  html { scroll-padding-top: 0 }
+  .observatory { padding-left: calc(100% - 24rem) }
+  .stage { position: fixed; inset: 0 24rem 0 0; height: auto }
+}

@@ -1,10 +1,22 @@
-import test_tabs { css, open_tab, wait }
+import test_tabs { css, wait }
+import ./helpers { color_at, open_game, send }
 
 with test_tabs
 
-test "the cloud is opaque" {
-  tab = open_tab("/")
-  wait(100ms)
-  box = tab.bounding_box(css("canvas"))
-  expect tab.color_at(css("canvas"), box.width / 2.0, box.height / 2.0).a == 255
+test "the dust is opaque right out to the rim" {
+  tab = open_game()
+  for (x, y) in [(0.0, 0.0), (-50.0, 20.0), (69.0, 69.0), (0.0, -98.0)] {
+    expect color_at(tab, x, y).a == 255
+  }
+}
+
+test "the page and its table fit each size of screen" {
+  tab = open_game()
+  send(tab, 140, -30, 6)
+  wait(4s)
+  for (width, height) in [(390, 800), (844, 390), (820, 1100), (1024, 700)] {
+    tab.resize(width, height)
+    expect not tab.overflows_horizontally(css("html"))
+    expect tab.bounding_box(css(".fit")).x + tab.bounding_box(css(".fit")).width < F64(width - 8)
+  }
 }
