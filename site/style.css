@@ -162,7 +162,7 @@ body, .observatory { background: var(--space) }
 /* Dialogs */
 
 dialog { background: var(--panel); border: 1px solid var(--rule) }
-dialog h2 { font-size: 1.4rem; font-weight: 400; letter-spacing: 0 }
+dialog h2 { font: 1.5rem var(--font-heading); letter-spacing: 0 }
 
 .levels { display: grid; grid-template-columns: 1fr 1fr; gap: 0.6rem }
 

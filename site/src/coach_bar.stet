@@ -17,7 +17,9 @@ live progress = Progress {
 pub view CoachBar() {
   <div class="coach" class.solved={theory.fit == 100}>
     <div class="gauge">
-      <b>"{theory.fit}% fit"</b>
+      <b>
+        if theory.fits.is_empty() { "No evidence yet" } else { "{theory.fit}% fit" }
+      </b>
       <div class="gauge-track"><div style.width="{theory.fit}%"></div></div>
       <small>"{theory.fits.count(fit => fit == 100)} of {theory.fits.size} matched"</small>
     </div>

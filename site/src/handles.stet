@@ -15,6 +15,9 @@ const reach = 20.0
 // A press this many units from the rim brings the launcher there.
 const rim_band = 20.0
 
+// Numbers round the rim keep this many pixels apart.
+pub const badge_spacing = 23.0
+
 pub type Target = trial(Site) | arrow | launcher | badge(Int) | dust | rim | space
 
 // The nearest handle wins. `trials` is none once they can't be changed.
@@ -35,10 +38,7 @@ pub fn target_at(
     }
   }
 
-  for pass in passes {
-    seen = pass.seen else continue
-    spots.push((badge_point(pass.launch, seen, pixel), :badge(pass.number)))
-  }
+  for badge in badges(passes, pixel) { spots.push((badge.at, :badge(badge.pass.number))) }
 
   spots.retain(spot => spot.0.distance_to(point) <= reach * pixel)
   if spots.min_by(spot => spot.0.distance_to(point)) is some(nearest) { return nearest.1 }
@@ -72,6 +72,27 @@ pub fn badge_point(launch: Launch, seen: Outcome, pixel: F64) -> Vector {
     :emerged(exit) => exit.at + toward(exit.velocity.bearing()) * (30.0 * pixel)
     :lost => toward(F64(launch.bearing)) * (cloud_radius + 27.0 * pixel)
   }
+}
+
+pub data Badge { pass: Reading, at: Vector }
+
+// A number that would cover an earlier one slides round the rim, to whichever side is clear first.
+pub fn badges(passes: [Reading], pixel: F64) -> List<Badge> {
+  var placed = List<Badge>()
+  for pass in passes {
+    seen = pass.seen else continue
+    wanted = badge_point(pass.launch, seen, pixel)
+    var at = wanted
+    for degrees in 1..180 {
+      if placed.all(other => other.at.distance_to(at) >= badge_spacing * pixel) { break }
+      slide = if degrees % 2 == 0 { degrees } else { -degrees }
+      at = toward(wanted.bearing() + F64(slide)) * wanted.length()
+    }
+
+    placed.push(Badge { pass, at })
+  }
+
+  placed
 }
 
 // A trial mass is its true size, unless that's too small to hold its number.

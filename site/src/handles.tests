@@ -9,3 +9,12 @@ test "a mass that lies over the arrow's tip can still be picked up" {
   expect target_at(arrow_tip(aim), 0.3, aim, trials, []) == :trial(Site { x: -7, y: 0 })
   expect target_at(arrow_tip(aim), 0.3, aim, none, []) == :arrow
 }
+
+test "no number covers another, even if every beacon is lost from one spot on a phone" {
+  launch = Launch { bearing: 0, angle: 0, speed: 9 }
+  placed = badges(List.filled_by(24, number => Reading { number, launch, seen: some(:lost) }), 0.7)
+  expect placed.size == 24
+  for badge in placed {
+    expect placed.count(it => it.at.distance_to(badge.at) < 19.0 * 0.7) == 1
+  }
+}

@@ -5,7 +5,7 @@ import ./survey
 import ./wording { turn_text }
 
 table advice(speed: Speed) -> Str {
-  4..=8  => "Slow passes reveal more, and confuse more."
+  4..=8  => "Slow passes reveal and confuse."
   9..=13 => "Brisk passes bend well."
   else   => "Fast passes give simple hints."
 }

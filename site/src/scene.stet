@@ -1,5 +1,6 @@
 // Paints one frame from the page's state, back to front.
 import browser
+import ./handles { Badge }
 import ./paint/backdrop
 import ./paint/brush { Brush }
 import ./paint/dust
@@ -22,7 +23,8 @@ live preview = fly(if survey.current.is_revealed { @planets } else { theory.bodi
 pub fn draw(brush: Brush, texture: HTMLCanvasElement, seconds: F64) {
   if finale.cleared < 1.0 { dust.draw(brush, texture, seconds, finale.cleared) }
   backdrop.draw_stars(brush, seconds)
-  backdrop.draw_rim(brush)
+  badges = handles.badges(survey.readings, brush.pixel)
+  backdrop.draw_rim(brush, badges)
   brush.faded(1.0 - finale.cleared * 3.0, () => draw_predictions(brush))
   if survey.current.refusal(survey.aim) is none | some(:dust_is_gone) {
     predictions.draw_flight(brush, @preview, "#ffffff80", 1.5, dash: 1.0)
@@ -31,7 +33,7 @@ pub fn draw(brush: Brush, texture: HTMLCanvasElement, seconds: F64) {
   if survey.current.is_revealed { draw_truth(brush, seconds) }
   tools.draw_launcher(brush, survey.aim)
   draw_trials(brush)
-  draw_evidence(brush)
+  draw_evidence(brush, badges)
 }
 
 fn draw_predictions(brush: Brush) {
@@ -70,6 +72,8 @@ fn draw_trials(brush: Brush) {
     brush.faded(opacity, () => tools.draw_trial(brush, body, false))
   }
 
+  if (theory.landing else theory.chosen) is some(site) { tools.draw_site_name(brush, site) }
+
   // A mass that has been carried out of the cloud pulls on nothing, and is drawn faintly.
   chosen = theory.chosen_body else return
   brush.faded(
@@ -78,10 +82,9 @@ fn draw_trials(brush: Brush) {
   )
 }
 
-fn draw_evidence(brush: Brush) {
-  // The chosen pass goes last, so that no other covers its number.
-  for pass in survey.readings.sorted_by(it => survey.chosen_pass == it.number) {
-    passes.draw_marks(brush, pass, survey.chosen_pass == pass.number)
+fn draw_evidence(brush: Brush, badges: [Badge]) {
+  for badge in badges {
+    passes.draw_marks(brush, badge, survey.chosen_pass == badge.pass.number)
   }
 
   for voyage in survey.voyages {

@@ -1,6 +1,7 @@
 // The stars, and the scale round the rim.
 import browser
 import random
+import ../handles { Badge, badge_spacing }
 import ../physics { cloud_radius }
 import ../vector { Vector, toward }
 import ./brush { Brush }
@@ -28,15 +29,17 @@ pub fn draw_stars(brush: Brush, seconds: F64) {
   brush.pen.global_composite_operation = :source_over
 }
 
-pub fn draw_rim(brush: Brush) {
+// A bearing's label is left out if a beacon's number is in its way.
+pub fn draw_rim(brush: Brush, badges: [Badge]) {
   brush.ring(Vector {}, cloud_radius, "#c9c2ff55")
   for bearing in 0..360 by 5 {
     outward = toward(F64(bearing))
     is_labeled = bearing % 30 == 0
     tick = brush.pixel * (if is_labeled { 7.0 } else { 3.0 })
     brush.line([outward * cloud_radius, outward * (cloud_radius + tick)], "#c9c2ff66")
-    if is_labeled {
-      brush.label("{bearing}°", outward * (cloud_radius + 21.0 * brush.pixel), "#76749c", size: 10)
+    at = outward * (cloud_radius + 26.0 * brush.pixel)
+    if is_labeled and badges.all(badge => badge.at.distance_to(at) > badge_spacing * brush.pixel) {
+      brush.label("{bearing}°", at, "#8886b0", size: 10)
     }
   }
 }

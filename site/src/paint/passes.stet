@@ -1,36 +1,32 @@
 // The marks that beacons leave round the rim.
 import ../hint { hint_from }
-import ../handles { badge_point }
+import ../handles { Badge, badge_point }
 import ../reading { Reading, afterglow_days, day_of_news }
 import ../vector { Vector, toward }
 import ./brush { Brush }
 import ./colors
 
-pub fn draw_marks(brush: Brush, pass: Reading, is_chosen: Bool) {
-  color = if pass.seen is some(:lost) { colors.lost } else { colors.seen }
-  start = pass.launch.start()
-  brush.line(
-    [start - toward(pass.launch.heading()) * (9.0 * brush.pixel), start],
-    color,
-    width: 1.5,
-  )
-  brush.disc(start, 2.0 * brush.pixel, color)
-
-  seen = pass.seen else return
-  badge = badge_point(pass.launch, seen, brush.pixel)
-  if is_chosen {
-    brush.ring(badge, 12.5 * brush.pixel, colors.launcher, width: 1.5)
+pub fn draw_marks(brush: Brush, badge: Badge, is_chosen: Bool) {
+  pass = badge.pass
+  (start, inward) = (pass.launch.start(), toward(pass.launch.heading()))
+  tail = start - inward * (9.0 * brush.pixel)
+  if pass.seen is some(:emerged(exit)) {
+    elbow = exit.at + toward(exit.velocity.bearing()) * (16.0 * brush.pixel)
+    brush.arrow(tail, start, colors.seen, width: 1.2)
+    brush.line([exit.at, elbow, badge.at], colors.seen, width: 2.0)
+    brush.disc(exit.at, 4.0 * brush.pixel, colors.seen)
+    brush.disc(badge.at, 9.5 * brush.pixel, colors.seen)
+    brush.label("{pass.number}", badge.at, colors.ink)
+  } else {
+    brush.arrow(tail, start, colors.lost, width: 1.2)
+    brush.line([tail, badge.at], colors.lost)
+    brush.disc(badge.at, 9.0 * brush.pixel, colors.ink)
+    brush.ring(badge.at, 9.0 * brush.pixel, colors.lost, width: 1.5, dash: 2.0)
+    brush.label("{pass.number}", badge.at, colors.lost)
   }
 
-  if seen is :emerged(exit) {
-    brush.line([exit.at, badge], color, width: 2.0)
-    brush.disc(exit.at, 4.0 * brush.pixel, color)
-    brush.disc(badge, 9.5 * brush.pixel, color)
-    brush.label("{pass.number}", badge, colors.ink)
-  } else {
-    brush.disc(badge, 9.0 * brush.pixel, colors.ink)
-    brush.ring(badge, 9.0 * brush.pixel, color, width: 1.5, dash: 2.0)
-    brush.label("{pass.number}", badge, color)
+  if is_chosen {
+    brush.ring(badge.at, 12.0 * brush.pixel, colors.launcher, width: 1.5)
   }
 }
 

@@ -1,4 +1,5 @@
 // The things that the player moves.
+import ../vector { Vector }
 import ../handles { arrow_tip, trial_radius }
 import ../physics { Body, Launch }
 import ../layout { Site, all_sites }
@@ -38,4 +39,8 @@ pub fn draw_trial(brush: Brush, body: Body, is_chosen: Bool) {
 
 pub fn draw_landing(brush: Brush, site: Site) {
   brush.ring(site.point(), 4.5, colors.launcher, dash: 2.0)
+}
+
+pub fn draw_site_name(brush: Brush, site: Site) {
+  brush.label(site.name(), site.point() - Vector { y: 4.0 + 17.0 * brush.pixel }, colors.launcher)
 }
