@@ -33,7 +33,8 @@ pub view Help(on.close) {
       </li>
     </ol>
     <p>
-      "Start with fast beacons from several sides, and find the heaviest planet first. "
+      "Start with fast beacons from several sides, and find the heaviest planet first. Pulls add "
+      "up, so a beam may point between two planets. Watch the fit rise as you drag. "
       "The arrow keys move the chosen mass, and 1 to 9 set how heavy it is."
     </p>
     <shortcuts.Sheet commands={keyboard.listed}/>

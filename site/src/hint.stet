@@ -3,8 +3,8 @@ import ./physics { Exit, Launch, cloud_radius }
 import ./reading { bend }
 import ./vector { Vector, toward }
 
-// Less of a bend than this has no clear corner, and more has usually had several causes.
-const least_bend = 1.0
+// A smaller bend is often two pulls that nearly cancel, and a larger one is no longer simple.
+const least_bend = 4.0
 const most_bend = 50.0
 
 // `corner` is where the line that a beacon went in on meets the one that it came out on. If a

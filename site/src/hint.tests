@@ -22,3 +22,9 @@ test "a straight pass and a wild one give no hint" {
     expect planets.fly(launch).outcome is :emerged(exit) and hint_from(launch, exit) is none
   }
 }
+
+test "pulls that nearly cancel give no hint" {
+  launch = Launch { bearing: 80, angle: 11, speed: 18 }
+  outcome = layout_of([(3, 2, 3), (-2, 1, 8), (6, -4, 4)]).fly(launch).outcome
+  expect outcome is :emerged(exit) and hint_from(launch, exit) is none
+}
