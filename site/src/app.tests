@@ -20,3 +20,8 @@ test "the page and its table fit each size of screen" {
     expect tab.bounding_box(css(".fit")).x + tab.bounding_box(css(".fit")).width < F64(width - 8)
   }
 }
+
+test "random use never breaks the page" {
+  set_time_limit(120s)
+  open_game().run_random_steps(60)
+}

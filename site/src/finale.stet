@@ -26,6 +26,12 @@ pub action blow_dust_away() {
   }
 }
 
+// Stops the gale, or withdraws its question, which mustn't be answered for another cloud.
+pub fn call_off() {
+  blow_dust_away.stop()
+  @gale_progress = 1.0
+}
+
 fn is_sure() -> Bool {
   await dialog.confirm(
     "Blow the dust away now?",

@@ -1,4 +1,5 @@
 // What the pointer does on the canvas.
+import widgets/toasts
 import ./camera { Camera }
 import ./handles { Target, aimed_at, moved_to }
 import ./physics { Launch }
@@ -42,7 +43,7 @@ pub fn press(event: PointerEvent) {
     :arrow => grip = handles.arrow_tip(survey.aim)
     :trial(site) => grip = theory.pick_up(site)
     :dust => {
-      site = theory.add_near(point) else return
+      site = theory.add_near(point) else return toasts.show("Remove a trial mass to place another.")
       grip = theory.pick_up(site)
     }
   }

@@ -93,6 +93,7 @@ fn may_abandon() -> Bool {
 
 fn open(opened: Game) {
   gestures.cancel()
+  finale.call_off()
   survey.open(opened)
   theory.forget_history()
 }

@@ -90,3 +90,11 @@ test "a link never wipes a survey without asking" {
   tab.click("Leave")
   expect tab.is_visible("12 beacons left")
 }
+
+test "a question about one cloud is withdrawn when another tab opens the next" {
+  tab = open_game()
+  tab.click("Blow the dust away")
+  expect tab.is_visible("Blow it away")
+  _ = open_game(address: "/?cloud=twins-4")
+  expect cloud_name(tab) == "Twins no. 4 2 planets" and not tab.is_visible("Blow it away")
+}

@@ -1,5 +1,6 @@
 // The canvas, and the loop that paints it.
 import browser
+import ./finale { prefers_stillness }
 import ./gestures
 import ./paint/brush { begin_frame }
 import ./paint/dust
@@ -10,7 +11,8 @@ fn animate(canvas: HTMLCanvasElement) {
   pen = canvas.get_context("2d") else return
   texture = dust.make_texture(survey.current.id())
   loop {
-    seconds = await Window.next_frame() / 1000.0
+    now = await Window.next_frame()
+    seconds = if prefers_stillness() { 0.0 } else { now / 1000.0 }
     scene.draw(begin_frame(pen), texture, seconds)
   }
 }

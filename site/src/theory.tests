@@ -1,5 +1,5 @@
 import test_tabs { css, wait }
-import ./helpers { open_game, trials_of }
+import ./helpers { open_game, press_at, trials_of }
 
 with test_tabs
 
@@ -40,4 +40,6 @@ test "there's room for six masses" {
   tab = open_game()
   for _ in 0..6 { tab.click("Add mass") }
   expect trials_of(tab).size == 6 and tab.is_disabled("Add mass")
+  press_at(tab, 50.0, 50.0)
+  expect trials_of(tab).size == 6 and tab.is_visible("Remove a trial mass to place another.")
 }
