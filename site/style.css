@@ -91,7 +91,14 @@ body, .observatory { background: var(--space) }
 .evidence .passes { min-height: 0; border: 0 }
 .passes tr { --row-background: var(--panel) }
 .passes th { background: var(--panel) }
-.passes :is(td, th) { padding: 0.25rem 0.35rem; font-size: 0.8rem; line-height: 1.3 }
+.passes :is(td, th) { padding: 0.25rem 0.15rem; font-size: 0.8rem; line-height: 1.3 }
+/* Fixed columns don't shift about as the predictions change under a drag. */
+.passes table { table-layout: fixed; width: 100% }
+.passes th:nth-child(1) { width: 9% }
+.passes th:nth-child(2) { width: 21% }
+.passes th:nth-child(3) { width: 15% }
+.passes th:nth-child(4) { width: 18% }
+.passes th:nth-child(7) { width: 14% }
 .passes tbody tr { cursor: pointer }
 .passes tr.chosen { --row-background: #20203a }
 .passes .sent { font-size: 0.72rem }
@@ -168,7 +175,7 @@ dialog h2 { font: 1.5rem var(--font-heading); letter-spacing: 0 }
 
 .level {
   display: grid;
-  align-content: end;
+  place-content: end start;
   min-height: 8rem;
   padding: 0.8rem;
   border: 1px solid var(--rule);
@@ -206,7 +213,7 @@ dialog.help { width: min(40rem, 100vw - 2rem); max-width: none }
   .console { overflow: visible; border-left: 0 }
   .console > .evidence { flex: none }
   .masses button { height: 2.4rem }
-  .passes :is(td, th) { padding-inline: 0.15rem; font-size: 0.75rem }
+  .passes :is(td, th) { font-size: 0.75rem }
 }
 
 /* On a phone that's held sideways, they scroll beside it. */

@@ -14,19 +14,22 @@ fn scatter_stars() -> List<Star> {
   var rng = random.new(7)
   List.filled_by(320, _ => {
     at = Vector { x: rng.float() * 560.0 - 280.0, y: rng.float() * 320.0 - 160.0 }
-    Star { at, size: 0.65 + rng.float().powi(5), phase: rng.float() * 100.0 }
+    Star { at, size: 1.2 + rng.float().powi(5), phase: rng.float() * 100.0 }
   })
 }
 
 // The stars go behind whatever has been drawn, so that the gale doesn't erase them with the dust.
 pub fn draw_stars(brush: Brush, seconds: F64) {
-  brush.pen.global_composite_operation = :destination_over
+  pen = brush.pen
+  pen.save()
+  pen.global_composite_operation = :destination_over
+  pen.fill_style = "#d6deff"
   for star in stars {
-    brightness = 0.5 + 0.25 * (seconds * 0.8 + star.phase).sin()
-    brush.disc(star.at, star.size * brush.pixel, "rgb(214 222 255 / {brightness.round_to(2)})")
+    pen.global_alpha = 0.5 + 0.25 * (seconds * 0.8 + star.phase).sin()
+    pen.fill_rect(star.at.x, star.at.y, star.size * brush.pixel, star.size * brush.pixel)
   }
 
-  brush.pen.global_composite_operation = :source_over
+  pen.restore()
 }
 
 // A bearing's label is left out if a beacon's number is in its way.

@@ -53,7 +53,12 @@ pub fn Brush.ring(self, at: Vector, radius: F64, color: Str, width: F64 = 1.0, d
 
 pub fn Brush.line(self, points: [Vector], color: Str, width: F64 = 1.0, dash: F64 = 0.0) {
   @pen.begin_path()
-  for point in points { @pen.line_to(point.x, point.y) }
+  end = points.last() else return
+
+  // A flight has far more steps than it takes to look smooth.
+  stride = if points.size > 100 { 4 } else { 1 }
+  for index in 0..points.size - 1 by stride { @pen.line_to(points[index].x, points[index].y) }
+  @pen.line_to(end.x, end.y)
   @stroke(color, width, dash)
 }
 
