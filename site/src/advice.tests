@@ -31,3 +31,17 @@ test "a lost beacon is explained" {
   wait(6s)
   expect advice_in(tab).starts_with("Beacon 1 never came out.")
 }
+
+test "a match isn't called the answer while there are too few masses, or another pass misses" {
+  tab = open_game(address: "/?cloud=twins-4")
+
+  // This runs straight into the planet of mass 7 at (-20, -10).
+  send(tab, 270, -7, 20)
+  wait(6s)
+  place(tab, -20.0, -10.0, 7)
+  expect advice_in(tab) == "Every pass matches so far, but this cloud hides 2 planets."
+  send(tab, 0, -30, 20)
+  wait(2s)
+  tab.click("Beacon 1")
+  expect advice_in(tab).starts_with("Beacon 1 matches, but some others don't.")
+}

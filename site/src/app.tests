@@ -1,5 +1,5 @@
 import test_tabs { css, wait }
-import ./helpers { color_at, open_game, send }
+import ./helpers { color_at, open_game, place, send }
 
 with test_tabs
 
@@ -14,9 +14,10 @@ test "the page and its table fit each size of screen" {
   tab = open_game()
   send(tab, 140, -30, 6)
   wait(4s)
+  place(tab, -50.0, 20.0, 6)
   for (width, height) in [(390, 800), (844, 390), (820, 1100), (1024, 700)] {
     tab.resize(width, height)
-    expect not tab.overflows_horizontally(css("html"))
+    expect not tab.overflows_horizontally(css("html")) and not tab.overflows_horizontally(css("td"))
     expect tab.bounding_box(css(".fit")).x + tab.bounding_box(css(".fit")).width < F64(width - 8)
   }
 }

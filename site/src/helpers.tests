@@ -37,6 +37,7 @@ pub fn color_at(tab: BrowserTab, x: F64, y: F64) -> TestColor {
 }
 
 pub const gold = TestColor { r: 0xff, g: 0xc4, b: 0x6b, a: 255 }
+pub const red = TestColor { r: 0xff, g: 0x82, b: 0x96, a: 255 }
 pub const green = TestColor { r: 0x8d, g: 0xff, b: 0xb8, a: 255 }
 pub const blue = TestColor { r: 0x7f, g: 0xe3, b: 0xff, a: 255 }
 

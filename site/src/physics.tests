@@ -38,3 +38,11 @@ test "a beacon that hits a planet ends there, however small the planet is" (mass
   expect flight.outcome is :lost
   expect flight.path.last() is some(end) and -planet.radius() < end.x < 0.0
 }
+
+test "a beacon may come out on day 55, but one that's still inside on day 60 is lost" {
+  giants = [-30.0, 0.0, 30.0].map(x => Body { at: Vector { x }, mass: 9 })
+  expect exit_of(giants, Launch { bearing: 0, angle: 65, speed: 4 }).days.is_near(55.1, 0.1)
+  trapped = fly(giants, Launch { bearing: 0, angle: 70, speed: 4 })
+  expect trapped.outcome is :lost
+  expect trapped.position_on(60.0) is not none and trapped.position_on(60.1) is none
+}

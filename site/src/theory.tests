@@ -1,5 +1,5 @@
 import test_tabs { css, wait }
-import ./helpers { open_game, press_at, trials_of }
+import ./helpers { blue, color_at, open_game, place, press_at, red, send, trials_of }
 
 with test_tabs
 
@@ -42,4 +42,15 @@ test "there's room for six masses" {
   expect trials_of(tab).size == 6 and tab.is_disabled("Add mass")
   press_at(tab, 50.0, 50.0)
   expect trials_of(tab).size == 6 and tab.is_visible("Remove a trial mass to place another.")
+}
+
+test "a red arc spans a prediction's miss, and a blue dot shows how late it is" {
+  tab = open_game()
+  send(tab, 0, 10, 10)
+  wait(3s)
+  place(tab, 0.0, -30.0, 5)
+
+  // The exits are at 151° and 213°, and the real one was on day 18.2.
+  expect color_at(tab, 0.0, 100.0) == red and color_at(tab, 100.0, 0.0) != red
+  expect color_at(tab, 45.1, 79.4) == blue
 }
