@@ -122,14 +122,32 @@ body, .observatory { background: var(--space) }
 .console .trials > header { gap: 0.2rem }
 .trial-list { display: flex; flex-wrap: wrap; align-items: center; gap: 0.3rem; min-height: 1.8rem }
 .trial { padding: 0.2rem 0.55rem; border-radius: 1rem; font-size: 0.8rem }
-.masses { display: grid; grid-template-columns: 3.25rem repeat(9, 1fr); align-items: center; gap: 0.25rem }
+
+.masses {
+  display: grid;
+  grid-template-columns: 3.25rem repeat(9, 1fr);
+  align-items: center;
+  gap: 0.25rem;
+}
+
 .masses button { height: 1.9rem; border-radius: 0.4rem; text-align: center; font-weight: 600 }
 .trial, .masses button { border: 1px solid #2d5266; color: var(--predicted) }
 .masses button:disabled { opacity: 0.35 }
 .trials [aria-pressed="true"] { background: var(--predicted); color: var(--space) }
 
-.console > .verdict { padding-block: 1.2rem; outline: 0; background: linear-gradient(#221a3c, var(--panel)) }
-.verdict h2 { font: 1.45rem var(--font-heading); letter-spacing: 0; text-transform: none; color: white }
+.console > .verdict {
+  padding-block: 1.2rem;
+  outline: 0;
+  background: linear-gradient(#221a3c, var(--panel));
+}
+
+.verdict h2 {
+  font: 1.45rem var(--font-heading);
+  letter-spacing: 0;
+  text-transform: none;
+  color: white;
+}
+
 .verdict ul { display: grid; gap: 0.25rem; margin: 0; padding: 0 }
 .verdict li { display: flex; justify-content: space-between; margin: 0 }
 .stars { font-size: 1.5rem; color: #45425f; white-space: nowrap }
@@ -198,8 +216,24 @@ dialog.help { width: min(40rem, 100vw - 2rem); max-width: none }
 
 @media (max-width: 1180px) {
   .observatory { grid-template-columns: minmax(0, 1fr) 24rem }
-  .coach { flex-wrap: wrap; align-content: center; justify-content: space-between; gap: 0.2rem; height: 8.2rem; padding: 0 1.1rem }
-  .coach p { order: -1; flex: 100%; display: flex; align-items: center; height: 3lh; font-size: 0.83rem }
+
+  .coach {
+    flex-wrap: wrap;
+    align-content: center;
+    justify-content: space-between;
+    gap: 0.2rem;
+    height: 8.2rem;
+    padding: 0 1.1rem;
+  }
+
+  .coach p {
+    order: -1;
+    flex: 100%;
+    display: flex;
+    align-items: center;
+    height: 3lh;
+    font-size: 0.83rem;
+  }
 }
 
 /* On a phone the cloud stays in view while the controls scroll under it. */

@@ -1,16 +1,16 @@
 import widgets/dialog
 import widgets/toasts
 import widgets/tooltips
-import ./keyboard
-import ./masthead { Masthead }
-import ./survey
-import ./finale
-import ./coach_bar { CoachBar }
-import ./verdict_panel { VerdictPanel }
-import ./trial_panel { TrialPanel }
-import ./launcher { Launcher }
-import ./pass_log { PassLog }
-import ./sky { Sky }
+import ./state/finale
+import ./state/keyboard
+import ./state/survey
+import ./views/coach_bar { CoachBar }
+import ./views/launcher { Launcher }
+import ./views/masthead { Masthead }
+import ./views/pass_log { PassLog }
+import ./views/sky { Sky }
+import ./views/trial_panel { TrialPanel }
+import ./views/verdict_panel { VerdictPanel }
 
 view Page() {
   <main class="observatory dark" on.keydown={keyboard.press(event)}>

@@ -1,5 +1,5 @@
 import test_tabs { BrowserTab, TestColor, css, open_tab, wait }
-import ./layout { Layout, Site }
+import ./rules/layout { Layout, Site }
 
 // Each mass is written as (x, y, mass).
 pub fn layout_of(masses: [(Int, Int, Int)]) -> Layout {

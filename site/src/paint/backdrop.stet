@@ -1,9 +1,9 @@
 // The stars, and the scale round the rim.
 import browser
 import random
-import ../handles { Badge, badge_spacing }
-import ../physics { cloud_radius }
-import ../vector { Vector, toward }
+import ../rules/handles { Badge, badge_spacing }
+import ../rules/physics { cloud_radius }
+import ../rules/vector { Vector, toward }
 import ./brush { Brush }
 
 data Star { at: Vector, size: F64, phase: F64 }

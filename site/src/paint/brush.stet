@@ -2,8 +2,8 @@
 // of text are in pixels, so that they stay readable on a small screen.
 import browser
 import math { tau }
-import ../camera { Camera }
-import ../vector { Vector, toward }
+import ../rules/camera { Camera }
+import ../rules/vector { Vector, toward }
 
 // `pixel` is the length of one CSS pixel, in the cloud's units.
 pub data Brush { pen: CanvasRenderingContext2D, pixel: F64 }

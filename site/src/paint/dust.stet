@@ -2,10 +2,10 @@
 // away.
 import browser
 import extra/perlin { Noise }
-import ./gale
-import ../cloud { CloudId, Level }
-import ../physics { cloud_radius }
+import ../rules/cloud { CloudId, Level }
+import ../rules/physics { cloud_radius }
 import ./brush { Brush }
+import ./gale
 
 const texture_size = 400
 

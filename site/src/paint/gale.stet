@@ -2,7 +2,7 @@
 import browser
 import math { pi }
 import random
-import ../vector { toward }
+import ../rules/vector { toward }
 import ./brush { Brush }
 
 const mote_count = 600

@@ -1,8 +1,8 @@
 // The marks that beacons leave round the rim.
-import ../hint { hint_from }
-import ../handles { Badge, badge_point }
-import ../reading { Reading, afterglow_days, day_of_news }
-import ../vector { Vector, toward }
+import ../rules/handles { Badge, badge_point }
+import ../rules/hint { hint_from }
+import ../rules/reading { Reading, afterglow_days, day_of_news }
+import ../rules/vector { Vector, toward }
 import ./brush { Brush }
 import ./colors
 

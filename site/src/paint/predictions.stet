@@ -1,7 +1,7 @@
 // The paths that the trial masses predict, and how far each is from the evidence.
-import ../physics { Exit, Flight, cloud_radius }
-import ../reading { Comparison }
-import ../vector { Vector, toward, turn_between }
+import ../rules/physics { Exit, Flight, cloud_radius }
+import ../rules/reading { Comparison }
+import ../rules/vector { Vector, toward, turn_between }
 import ./brush { Brush }
 import ./colors
 

@@ -1,8 +1,8 @@
 // The things that the player moves.
-import ../vector { Vector }
-import ../handles { arrow_tip, trial_radius }
-import ../physics { Body, Launch }
-import ../layout { Site, all_sites }
+import ../rules/handles { arrow_tip, trial_radius }
+import ../rules/layout { Site, all_sites }
+import ../rules/physics { Body, Launch }
+import ../rules/vector { Vector }
 import ./brush { Brush }
 import ./colors
 

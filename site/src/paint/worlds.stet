@@ -1,8 +1,8 @@
 // What's left when the dust has gone.
 import browser
 import math { pi }
-import ../physics { Body, Flight, steps_per_day }
-import ../vector { Vector }
+import ../rules/physics { Body, Flight, steps_per_day }
+import ../rules/vector { Vector }
 import ./brush { Brush }
 import ./colors
 import ./predictions { draw_flight }

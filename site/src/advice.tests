@@ -1,47 +1,0 @@
-import test_tabs { BrowserTab, css, wait }
-import ./helpers { color_at, open_game, place, send }
-
-with test_tabs
-
-fn advice_in(tab: BrowserTab) -> Text { tab.texts(css(".coach p")).join("") }
-
-test "the advice leads a newcomer from the first beacon to the answer" {
-  tab = open_game()
-  expect advice_in(tab).starts_with("This cloud hides 1 planet.")
-  unlit = color_at(tab, -45.0, 7.0)
-  tab.click("Send beacon")
-  expect advice_in(tab) == "Beacon 1 is somewhere in the dust…"
-  wait(2s)
-  expect advice_in(tab)
-    == "Beacon 1 bent 10.7° to its right, pulled along the gold beam. Press the dust to place a trial mass."
-  expect color_at(tab, -45.0, 7.0).g > unlit.g + 40
-
-  place(tab, -50.0, 20.0, 6)
-  expect advice_in(tab).starts_with("Every pass matches, but that may be luck.")
-  send(tab, 140, -30, 6)
-  wait(4s)
-  expect advice_in(tab) == "Every pass matches. Blow the dust away when you're ready."
-  tab.click("Mass 5")
-  expect advice_in(tab) == "Beacon 2 bent 92.7° to its right, which points to no one place."
-}
-
-test "a lost beacon is explained" {
-  tab = open_game()
-  send(tab, 270, 22, 16)
-  wait(6s)
-  expect advice_in(tab).starts_with("Beacon 1 never came out.")
-}
-
-test "a match isn't called the answer while there are too few masses, or another pass misses" {
-  tab = open_game(address: "/?cloud=twins-4")
-
-  // This runs straight into the planet of mass 7 at (-20, -10).
-  send(tab, 270, -7, 20)
-  wait(6s)
-  place(tab, -20.0, -10.0, 7)
-  expect advice_in(tab) == "Every pass matches so far, but this cloud hides 2 planets."
-  send(tab, 0, -30, 20)
-  wait(2s)
-  tab.click("Beacon 1")
-  expect advice_in(tab).starts_with("Beacon 1 matches, but some others don't.")
-}

@@ -1,43 +1,0 @@
-// The strip under the cloud.
-import icons { Icon }
-import ./session
-import ./advice { Progress }
-import ./finale
-import ./survey
-import ./theory
-
-live progress = Progress {
-  level: survey.current.id().level,
-  passes: theory.comparisons,
-  chosen: survey.chosen_pass,
-  trial_count: theory.bodies.size,
-  beacons_left: survey.current.beacons_left(),
-}
-
-pub view CoachBar() {
-  <div class="coach" class.solved={theory.fit == 100}>
-    <div class="gauge">
-      <b>
-        if theory.fits.is_empty() { "No evidence yet" } else { "{theory.fit}% fit" }
-      </b>
-      <div class="gauge-track"><div style.width="{theory.fit}%"></div></div>
-      <small>"{theory.fits.count(fit => fit == 100)} of {theory.fits.size} matched"</small>
-    </div>
-    if survey.current.is_revealed {
-      <p>"The gold paths are where your beacons really flew."</p>
-      // It waits for the gale, or a double click would skip the whole finale.
-      <button
-        class="primary"
-        disabled={finale.cleared < 1.0}
-        on.click={session.start_new(session.next_level)}
-      >
-        "Next cloud: {session.next_level.title}"
-      </button>
-    } else {
-      <p role="status">{@progress.advice()}</p>
-      <button class="gale" on.click={finale.blow_dust_away()}>
-        <Icon name={icons.wind}/>"Blow the dust away"
-      </button>
-    }
-  </div>
-}

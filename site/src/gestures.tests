@@ -1,76 +1,0 @@
-import test_tabs { css, wait }
-import ./helpers {
-  blue, color_at, green, open_game, pixel_of, place, point_at, press_at, release_at, send,
-  trials_of,
-}
-
-with test_tabs
-
-test "the launcher is dragged round the rim, and aimed by its arrow" {
-  tab = open_game()
-  press_at(tab, -100.0, 0.0)
-  release_at(tab, 0.0, 110.0)
-  expect tab.texts(css(".dial b")) == ["180°", "0°", "16 km/s"]
-  press_at(tab, 0.0, 72.8)
-  release_at(tab, 14.0, 86.0)
-  expect tab.texts(css(".dial b")) == ["180°", "45° R", "10 km/s"]
-  expect trials_of(tab).is_empty()
-}
-
-test "predictions follow a mass while it's dragged, and match when it's right" {
-  tab = open_game()
-  send(tab, 0, 10, 10)
-  wait(3s)
-  place(tab, 0.0, -30.0, 5)
-  expect tab.texts(css("td .predicted :last-child")) == ["150.9°", "38.1° L", "19.1", "9.7"]
-
-  // This is the outer edge of the ring round the predicted exit.
-  expect color_at(tab, 49.65, 89.2) == blue
-
-  tab.click("Mass 6")
-  press_at(tab, 0.0, -30.0)
-  point_at(tab, -48.5, 21.0)
-  expect tab.texts(css(".fit")) == ["100%"]
-  tab.pointer_up()
-  expect trials_of(tab) == ["6 at C10"]
-
-  // The real beacon was here on day 13.
-  expect color_at(tab, -28.6, 33.5) == green
-}
-
-test "a mass that's dropped on another lands beside it, and one dragged outside is gone" {
-  tab = open_game()
-  place(tab, 0.0, 0.0, 2)
-  place(tab, 40.0, 0.0, 7)
-  press_at(tab, 40.0, 0.0)
-  release_at(tab, 1.0, 0.0)
-  expect trials_of(tab) == ["2 at H8", "7 at I8"]
-  press_at(tab, 0.0, 0.0)
-  release_at(tab, 90.0, 90.0)
-  expect trials_of(tab) == ["7 at I8"]
-}
-
-test "a second finger is ignored, and an interrupted drag changes nothing" {
-  tab = open_game()
-  place(tab, 0.0, 0.0, 2)
-  (x, y) = pixel_of(tab, each(0.0, -100.0), 0.0)
-  tab.finger_down(css("canvas"), x, y)
-  tab.finger_move(css("canvas"), x + 90.0, y + 90.0)
-  tab.finger_down(css("canvas"), x + 170.0, y - 60.0, finger: 2)
-  tab.finger_up(finger: 2)
-  tab.cancel_touch()
-  expect trials_of(tab) == ["2 at H8"]
-  expect tab.value("From") == "270"
-  expect color_at(tab, -1.8, 0.0) == blue
-}
-
-test "pressing an exit's number chooses its pass" {
-  tab = open_game()
-  send(tab, 270, 0, 16)
-  send(tab, 0, 10, 10)
-  wait(2s)
-  expect tab.attribute("Beacon 2", "aria-pressed") == "true"
-  press_at(tab, 105.0, 28.0)
-  expect tab.attribute("Beacon 1", "aria-pressed") == "true"
-  expect tab.value("From") == "0"
-}

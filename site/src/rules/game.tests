@@ -1,0 +1,33 @@
+import ../helpers { layout_of }
+import ./evidence { fit }
+
+const first_light = CloudId { level: :spark, number: 5 }
+
+test "beacons run out, and a repeated launch doesn't use one" {
+  var game = Game(first_light)
+  for bearing in 0..8 {
+    expect game.beacons_left() == 8 - bearing
+    expect game.send(Launch { bearing, angle: 0, speed: 20 })
+    expect not game.send(Launch { bearing, angle: 0, speed: 20 })
+  }
+
+  expect game.refusal(Launch { bearing: 90, angle: 0, speed: 20 }) == :no_beacons_left
+}
+
+test "the planets show only once the dust is gone, and then the guess is final" {
+  var game = Game(first_light)
+  game.arrange(layout_of([(0, 0, 5)]))
+  expect game.revealed_planets() is none
+  game.blow_dust_away()
+  expect game.revealed_planets() == layout_of([(3, 1, 8)])
+  game.arrange(layout_of([(3, 1, 8)]))
+  expect game.trials == layout_of([(0, 0, 5)])
+}
+
+test "the right guess scores 100 on any pass" (id: CloudId, launch: Launch) {
+  var game = Game(id)
+  expect game.send(launch)
+  planets = game.cloud.planets.masses.map((site, mass) => (Int(site.x), Int(site.y), Int(mass)))
+  game.arrange(layout_of(planets.reversed()))
+  expect fit(game.passes[0].outcome, game.trials.fly(launch).outcome) == 100
+}

@@ -1,93 +1,0 @@
-// Paints one frame from the page's state, back to front.
-import browser
-import ./handles { Badge }
-import ./paint/backdrop
-import ./paint/brush { Brush }
-import ./paint/dust
-import ./paint/passes
-import ./paint/predictions
-import ./paint/tools
-import ./physics { Body, fly }
-import ./finale
-import ./paint/gale
-import ./paint/worlds { draw_true_path, draw_world }
-import ./survey
-import ./theory
-
-live planets: List<Body> = survey.current.revealed_planets()?.bodies() else []
-live true_flights = survey.current.passes.map(pass => fly(@planets, pass.launch))
-
-// Where the next beacon would go, as far as the player knows.
-live preview = fly(if survey.current.is_revealed { @planets } else { theory.bodies }, survey.aim)
-
-pub fn draw(brush: Brush, texture: HTMLCanvasElement, seconds: F64) {
-  if finale.cleared < 1.0 { dust.draw(brush, texture, seconds, finale.cleared) }
-  backdrop.draw_stars(brush, seconds)
-  badges = handles.badges(survey.readings, brush.pixel)
-  backdrop.draw_rim(brush, badges)
-  brush.faded(1.0 - finale.cleared * 3.0, () => draw_predictions(brush))
-  if survey.current.refusal(survey.aim) is none | some(:dust_is_gone) {
-    predictions.draw_flight(brush, @preview, "#ffffff80", 1.5, dash: 1.0)
-  }
-
-  if survey.current.is_revealed { draw_truth(brush, seconds) }
-  tools.draw_launcher(brush, survey.aim)
-  draw_trials(brush)
-  draw_evidence(brush, badges)
-}
-
-fn draw_predictions(brush: Brush) {
-  tools.draw_grid(brush)
-  for comparison in theory.comparisons {
-    is_chosen = survey.chosen_pass == comparison.pass.number
-    if comparison.fit() != 100 { passes.draw_hint(brush, comparison.pass, is_chosen) }
-    predictions.draw(brush, comparison, is_chosen)
-  }
-}
-
-fn draw_truth(brush: Brush, seconds: F64) {
-  brush.faded(finale.cleared * 2.0 - 0.6, () => {
-    for index, flight in @true_flights {
-      draw_true_path(brush, flight, survey.chosen_pass == index + 1, seconds)
-    }
-  })
-
-  for world in @planets {
-    brush.faded(exposure(world), () => draw_world(brush, world, seconds))
-  }
-}
-
-// A world comes into view as the gale passes it.
-fn exposure(world: Body) -> F64 {
-  (gale.front(finale.cleared) * 0.8 - world.at.length()) / 30.0
-}
-
-fn draw_trials(brush: Brush) {
-  if theory.landing is some(site) { tools.draw_landing(brush, site) }
-  for body in theory.bodies {
-    if body == theory.chosen_body { continue }
-
-    // A trial mass that was right turns into its world.
-    opacity = if @planets.has(body) { 1.0 - exposure(body) } else { 1.0 }
-    brush.faded(opacity, () => tools.draw_trial(brush, body, false))
-  }
-
-  if (theory.landing else theory.chosen) is some(site) { tools.draw_site_name(brush, site) }
-
-  // A mass that has been carried out of the cloud pulls on nothing, and is drawn faintly.
-  chosen = theory.chosen_body else return
-  brush.faded(
-    if theory.bodies.has(chosen) { 1.0 } else { 0.4 },
-    () => tools.draw_trial(brush, chosen, true),
-  )
-}
-
-fn draw_evidence(brush: Brush, badges: [Badge]) {
-  for badge in badges {
-    passes.draw_marks(brush, badge, survey.chosen_pass == badge.pass.number)
-  }
-
-  for voyage in survey.voyages {
-    passes.draw_voyage(brush, survey.readings[voyage.number - 1], voyage.days)
-  }
-}

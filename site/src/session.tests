@@ -1,100 +1,0 @@
-import test_tabs { css, wait }
-import ./helpers { cloud_name, color_at, open_game, solve_first_cloud, trials_of }
-
-with test_tabs
-
-test "leaving a survey that's under way needs a yes, and leaves nothing of it behind" {
-  tab = open_game()
-  tab.click("Add mass")
-  tab.click("Send beacon")
-  tab.click("New cloud")
-  tab.click(css(".level", showing: "3 to 5 planets, 24 beacons"))
-  tab.click("Stay")
-  expect cloud_name(tab) == "First light no. 3 1 planet" and tab.is_visible("7 beacons left")
-
-  tab.click("New cloud")
-  tab.click(css(".level", showing: "Deep dust"))
-  tab.click("Leave")
-  wait(1s)
-  expect cloud_name(tab).starts_with("Deep dust") and tab.is_visible("24 beacons left")
-  expect trials_of(tab).is_empty() and tab.is_disabled("Undo") and tab.count(css(".sent")) == 0
-}
-
-test "a perfect survey leads to the next level, with its dust whole" {
-  tab = open_game()
-  solve_first_cloud(tab)
-  tab.click("Next cloud: Twins")
-  expect cloud_name(tab).ends_with("2 planets") and tab.count(css(".verdict")) == 0
-  expect color_at(tab, 50.0, 20.0).a == 255
-  tab.click("Blow the dust away")
-  tab.click("Blow it away")
-  expect tab.is_visible("Next cloud: Twins")
-}
-
-test "a reload keeps the evidence and the trial masses, even with a beacon still inside" {
-  tab = open_game()
-  tab.click("Add mass")
-  tab.click("Mass 7")
-  tab.click("Send beacon")
-  tab.reload()
-  expect trials_of(tab) == ["7 at H8"] and tab.is_visible("7 beacons left")
-  expect tab.texts(css("td .seen")) == ["105.5°", "10.7° R", "12.3", "15.6"]
-}
-
-test "a solved cloud stays solved, and is counted once" {
-  tab = open_game()
-  solve_first_cloud(tab)
-  tab.reload()
-  expect tab.is_visible("Exactly right")
-  tab.click("New cloud")
-  expect tab.texts(css(".level .earned")) == ["★ 1 solved"]
-}
-
-test "two tabs work on one survey" {
-  (one, other) = (open_game(), open_game())
-  one.click("Send beacon")
-  other.click("Add mass")
-  wait(2s)
-  for tab in [one, other] {
-    expect trials_of(tab) == ["5 at H8"] and tab.is_visible("7 beacons left")
-  }
-}
-
-test "a save that can't be read gives the first cloud" {
-  tab = open_game()
-  tab.store(:local, "survey", `{"id":{"level":"twins","number":4}}`)
-  tab.reload()
-  expect cloud_name(tab) == "Twins no. 4 2 planets"
-  tab.store(:local, "survey", `{"id":{"level":"twins","number":-4}}`)
-  tab.reload()
-  expect cloud_name(tab) == "First light no. 3 1 planet"
-}
-
-test "a link opens its cloud, and can be copied again" {
-  tab = open_game(address: "/?cloud=twins-4")
-  expect cloud_name(tab) == "Twins no. 4 2 planets" and tab.address() == "/"
-  tab.click("Copy a link to this cloud")
-  expect tab.copied() is some(link) and link.ends_with("/?cloud=twins-4")
-}
-
-test "a link never wipes a survey without asking" {
-  tab = open_game()
-  tab.click("Send beacon")
-  tab.visit("/?cloud=spark-3")
-  tab.visit("/?cloud=nonsense")
-  expect tab.is_visible("That link doesn't name a cloud.")
-  tab.visit("/?cloud=twins-4")
-  tab.click("Stay")
-  expect tab.is_visible("7 beacons left")
-  tab.visit("/?cloud=twins-4")
-  tab.click("Leave")
-  expect tab.is_visible("12 beacons left")
-}
-
-test "a question about one cloud is withdrawn when another tab opens the next" {
-  tab = open_game()
-  tab.click("Blow the dust away")
-  expect tab.is_visible("Blow it away")
-  _ = open_game(address: "/?cloud=twins-4")
-  expect cloud_name(tab) == "Twins no. 4 2 planets" and not tab.is_visible("Blow it away")
-}

@@ -1,0 +1,55 @@
+import test_tabs { css, role, wait }
+import ../helpers { color_at, gold, open_game, place, press_at, release_at, send }
+
+with test_tabs
+
+test "the right guess earns three stars, and the dust gives way to the planet and the true path" {
+  tab = open_game()
+  send(tab, 270, 0, 16)
+  send(tab, 0, 10, 10)
+  wait(2s)
+  place(tab, -50.0, 20.0, 6)
+  expect tab.texts(css(".gauge")) == ["100% fit 2 of 2 matched"]
+  tab.type("From", "90")
+  tab.click("Blow the dust away")
+  wait(4s)
+  expect tab.is_visible(role(:img, "3 of 3 stars")) and tab.is_visible("Exactly right")
+  expect tab.texts(css(".verdict li")) == ["Mass 6 at C10 found exactly"]
+  expect color_at(tab, -50.0, 20.0).a == 255
+  expect color_at(tab, 50.0, 20.0).a == 0
+  expect color_at(tab, -28.6, 33.5) == gold
+}
+
+test "a guess that doesn't fit is questioned, and is final once the dust has gone" {
+  tab = open_game()
+  send(tab, 270, 0, 16)
+  send(tab, 270, 22, 16)
+  wait(6s)
+  place(tab, -50.0, 20.0, 5)
+
+  // The lost beacon matches, and the other misses by 4.56 units, which scores 72.
+  expect tab.texts(css(".gauge")) == ["86% fit 1 of 2 matched"]
+  tab.click("Blow the dust away")
+  tab.click("Keep looking")
+  expect tab.count(css(".verdict")) == 0
+
+  place(tab, 30.0, 30.0, 1)
+  tab.click("Blow the dust away")
+  tab.click("Blow it away")
+  wait(4s)
+  press_at(tab, 30.0, 30.0)
+  release_at(tab, 90.0, 90.0)
+  expect tab.texts(css(".verdict li")) == ["Mass 6 at C10 you had 5 at C10", "1 stray trial mass"]
+  expect tab.is_visible(role(:img, "1 of 3 stars")) and tab.is_disabled("Send beacon")
+}
+
+test "with reduced motion the dust goes at once, and beacons still inside are logged" {
+  tab = open_game()
+  tab.set_reduced_motion(true)
+  tab.click("Send beacon")
+  tab.click("Blow the dust away")
+  tab.click("Blow it away")
+  expect tab.texts(css("td .seen")) == ["105.5°", "10.7° R", "12.3", "15.6"]
+  expect tab.texts(css(".verdict li")) == ["Mass 6 at C10 missed"]
+  expect color_at(tab, 50.0, -50.0).a == 0
+}

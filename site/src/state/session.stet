@@ -1,0 +1,99 @@
+// Moving from one cloud to another, and keeping the survey between visits.
+import browser
+import router
+import storage
+import widgets/dialog
+import widgets/toasts
+import ../rules/cloud { CloudId, Level, read_code }
+import ../rules/game { Game }
+import ../rules/notebook { Notebook }
+import ./finale
+import ./gestures
+import ./survey
+import ./theory
+
+// Every tab shows the same survey, so that none can save over another's work.
+live saved =
+  storage.slot("survey", Notebook { id: survey.first_cloud }, on.outside_change: resume())
+
+live solved = storage.slot("solved", List<CloudId>())
+
+var has_resumed = false
+
+live is_under_way = not survey.current.is_revealed and not survey.current.passes.is_empty()
+
+// A perfect survey leads on to the next level, and any other to another try at this one.
+pub live next_level: Level = if finale.outcome?.stars == 3 {
+  Level.all.get(Int(survey.current.id().level) + 1) else survey.current.id().level
+} else {
+  survey.current.id().level
+}
+
+task arrive {
+  resume()
+  @has_resumed = true
+  if router.query("cloud") is some(code) { await follow_link(code) }
+}
+
+fn follow_link(code: Text) {
+  match read_code(code) {
+    none => toasts.show("That link doesn't name a cloud.", kind: :warning)
+    some(id) => if id != survey.current.id() { await switch_to(id) }
+  }
+
+  // Otherwise a reload would go back to the link's cloud, long after it was left.
+  router.replace("/")
+}
+
+pub action copy_link() {
+  skip if running
+
+  link = "{window.origin}{window.location.pathname}?cloud={survey.current.id().code()}"
+  if await Clipboard.write(link) {
+    toasts.show("Link copied. It opens this same cloud.", kind: :success)
+  } else {
+    toasts.show("This cloud's link is {link}", duration: 0s)
+  }
+}
+
+task keep_saved {
+  run while @has_resumed
+  restart on survey.current
+
+  latest = Notebook(survey.current)
+  if latest != @saved.value { @saved.set(latest) }
+  if finale.outcome?.stars == 3 {
+    @solved.change(ids => if not ids.has(latest.id) { ids.push(latest.id) })
+  }
+}
+
+fn resume() { open(@saved.value.replay()) }
+
+pub fn solved_count(level: Level) -> Int { @solved.value.count(id => id.level == level) }
+
+pub action start_new(level: Level) {
+  skip if running
+
+  await switch_to(CloudId { level, number: 1 + Random.below(99_999) })
+}
+
+fn switch_to(id: CloudId) {
+  if not @is_under_way or await may_abandon() { open(Game(id)) }
+}
+
+fn may_abandon() -> Bool {
+  await dialog.confirm(
+    "Leave this cloud?",
+    detail: "The evidence that you've gathered here will be lost.",
+    accept: "Leave",
+    decline: "Stay",
+    is_destructive: true,
+  )
+}
+
+fn open(opened: Game) {
+  gestures.cancel()
+  finale.call_off()
+  survey.open(opened)
+  theory.forget_history()
+}

@@ -1,0 +1,139 @@
+// The player's trial masses, and what they predict.
+import extra/undo
+import ../rules/evidence { overall_fit }
+import ../rules/layout { Layout, Site, site_at }
+import ../rules/physics { Body, Mass, cloud_radius, fly }
+import ../rules/reading { Comparison }
+import ../rules/vector { Vector }
+import ./survey
+
+// That's one more than any cloud has planets.
+pub const most_trials = 6
+const usual_mass = 5
+
+// A carried mass snaps to a site that's this near, so a match shows before it's put down.
+const snap_distance = 3.0
+
+data Hold { from: Site, at: Vector }
+
+var last_hold: Hold? = none
+var history = undo.History<Layout>.new()
+var last_chosen: Site? = none
+
+pub live trials: Layout = survey.current.trials
+pub live is_locked = survey.current.is_revealed
+pub live can_add = not @is_locked and @trials.masses.size < most_trials
+pub live can_undo = not @is_locked and @history.can_undo()
+pub live can_redo = not @is_locked and @history.can_redo()
+
+// If the chosen mass is removed or undone, the choice falls to another.
+pub live chosen: Site? = if @is_locked {
+  none
+} else if @last_chosen is some(site) and @trials.masses.has(site) {
+  site
+} else {
+  @trials.masses.keys().last()
+}
+
+// A carried mass stays in the layout until it's put down. The hold lapses if a key removes it.
+live hold: Hold? = if @last_hold?.from == @chosen { @last_hold } else { none }
+
+// Where the carried mass would settle. It's none outside the cloud, where masses are thrown away.
+pub live landing: Site? = if @hold is some(hold) and hold.at.length() <= cloud_radius {
+  @trials.without(hold.from).nearest_free_site(hold.at)
+} else {
+  none
+}
+
+pub live chosen_body: Body? = place_chosen()
+
+pub live bodies: List<Body> = @trials.bodies().filter_map(body => {
+  if @hold?.from.point() != body.at { body } else if @landing is none { none } else { @chosen_body }
+})
+
+pub live comparisons: List<Comparison> =
+  survey.readings.map(pass => { Comparison { pass, predicted: fly(@bodies, pass.launch) } })
+
+pub live fits = @comparisons.filter_map(comparison => comparison.fit())
+pub live fit = overall_fit(@fits)
+
+fn place_chosen() -> Body? {
+  site = try @chosen
+  var at = @hold?.at else site.point()
+  if @landing is some(landing) and landing.point().distance_to(at) <= snap_distance {
+    at = landing.point()
+  }
+
+  Body { at, mass: try @trials.masses.get(site) }
+}
+
+fn arrange(next: Layout) {
+  if @is_locked or next == @trials { return }
+  @history.record(@trials)
+  survey.arrange(next)
+}
+
+pub fn choose(site: Site) { @last_chosen = site }
+
+// Returns where the new mass went, or none if no more can be added.
+pub fn add_near(point: Vector) -> Site? {
+  if not @can_add { return none }
+  site = try @trials.nearest_free_site(point)
+  arrange(@trials.with_mass(site, usual_mass))
+  @last_chosen = site
+  site
+}
+
+pub fn set_mass(mass: Mass) {
+  if @chosen is some(site) { arrange(@trials.with_mass(site, mass)) }
+}
+
+pub fn remove_chosen() {
+  if @chosen is some(site) { arrange(@trials.without(site)) }
+}
+
+// Returns the point that the mass is held by.
+pub fn pick_up(site: Site) -> Vector {
+  @last_chosen = site
+  @last_hold = Hold { from: site, at: site.point() }
+  site.point()
+}
+
+pub fn carry_to(point: Vector) {
+  if edit @last_hold is some(carried) { carried.at = point }
+}
+
+pub fn put_down() {
+  if @hold is not none {
+    if @landing is some(site) { move_chosen(site) } else { remove_chosen() }
+  }
+
+  @last_hold = none
+}
+
+pub fn put_back() { @last_hold = none }
+
+// Moves the chosen mass to the next free site in a direction, if there is one.
+pub fn nudge(x: Int, y: Int) {
+  var site = @chosen else return
+  while @trials.masses.has(site) { site = site_at(site.x + x, site.y + y) else return }
+  move_chosen(site)
+}
+
+fn move_chosen(to: Site) {
+  from = @chosen else return
+  arrange(@trials.with_move(from, to))
+  @last_chosen = to
+}
+
+pub fn step_back() {
+  var earlier = copy @trials
+  if @can_undo and @history.undo(edit earlier) { survey.arrange(earlier) }
+}
+
+pub fn step_forward() {
+  var later = copy @trials
+  if @can_redo and @history.redo(edit later) { survey.arrange(later) }
+}
+
+pub fn forget_history() { @history.clear() }

@@ -1,0 +1,56 @@
+import test_tabs { css, wait }
+import ../helpers { blue, color_at, open_game, place, press_at, red, send, trials_of }
+
+with test_tabs
+
+test "the prediction is a straight line until a mass is put in its way" {
+  tab = open_game()
+  tab.click("Send beacon")
+  expect tab.count(css(".fit")) == 0
+  wait(2s)
+  expect tab.texts(css(".sent")) == ["270°, 0° 16 km/s"]
+  expect tab.texts(css("td .predicted :last-child")) == ["90.0°", "0.0°", "12.5", "16.0"]
+
+  // The exits are 27 units apart, and 100 / (1 + 27 / 12) is just over 30.
+  expect tab.texts(css(".fit")) == ["30%"]
+  tab.click("Add mass")
+  expect tab.texts(css("td .predicted :last-child")) == ["lost", "–", "–", "–"]
+  expect tab.texts(css(".fit")) == ["0%"]
+  expect tab.texts(css("td .seen")) == ["105.5°", "10.7° R", "12.3", "15.6"]
+}
+
+test "masses are chosen, weighed and removed, and each step can be undone" {
+  tab = open_game()
+  expect tab.is_disabled("Mass 3") and tab.is_disabled("Remove mass") and tab.is_disabled("Undo")
+  tab.click("Add mass")
+  tab.click("Add mass")
+  tab.click("5 at H8")
+  tab.double_click("Mass 3")
+  expect trials_of(tab) == ["3 at H8", "5 at H7"]
+  tab.click("Remove mass")
+  expect trials_of(tab) == ["5 at H7"]
+  tab.click("Undo")
+  tab.click("Undo")
+  expect trials_of(tab) == ["5 at H7", "5 at H8"]
+  tab.click("Redo")
+  expect trials_of(tab) == ["3 at H8", "5 at H7"]
+}
+
+test "there's room for six masses" {
+  tab = open_game()
+  for _ in 0..6 { tab.click("Add mass") }
+  expect trials_of(tab).size == 6 and tab.is_disabled("Add mass")
+  press_at(tab, 50.0, 50.0)
+  expect trials_of(tab).size == 6 and tab.is_visible("Remove a trial mass to place another.")
+}
+
+test "a red arc spans a prediction's miss, and a blue dot shows how late it is" {
+  tab = open_game()
+  send(tab, 0, 10, 10)
+  wait(3s)
+  place(tab, 0.0, -30.0, 5)
+
+  // The exits are at 151° and 213°, and the real one was on day 18.2.
+  expect color_at(tab, 0.0, 100.0) == red and color_at(tab, 100.0, 0.0) != red
+  expect color_at(tab, 45.1, 79.4) == blue
+}

@@ -1,69 +1,0 @@
-// The state of the survey that's under way.
-import ./layout { Layout }
-import ./cloud { CloudId }
-import ./game { Game }
-import ./physics { Launch }
-import ./reading { Reading, Voyage, afterglow_days, day_of_news }
-
-// Everyone starts with this cloud, where the first beacon bends plainly.
-pub const first_cloud = CloudId { level: :spark, number: 3 }
-const first_aim = Launch { bearing: 270, angle: 0, speed: 16 }
-
-const days_per_second = 12.0
-
-pub var current = Game(first_cloud)
-pub var aim = first_aim
-pub var voyages: List<Voyage> = []
-pub var chosen_pass: Int? = none
-
-pub live awaited: List<Int> = @voyages.filter(it => days_since_news(it) < 0.0).map(it => it.number)
-
-pub live readings: List<Reading> = List.filled_by(@current.passes.size, index => {
-  (pass, number) = (@current.passes[index], index + 1)
-  Reading {
-    number,
-    launch: pass.launch,
-    seen: if @awaited.has(number) { none } else { pass.outcome },
-  }
-})
-
-fn days_since_news(voyage: Voyage) -> F64 {
-  voyage.days - day_of_news(@current.passes[voyage.number - 1].outcome)
-}
-
-pub fn open(opened: Game) {
-  @voyages = []
-  @current = opened
-  @aim = opened.passes.last()?.launch else first_aim
-  @chosen_pass = if opened.passes.is_empty() { none } else { opened.passes.size }
-}
-
-pub fn set_aim(launch: Launch) { @aim = launch }
-
-pub fn choose_pass(number: Int) { @chosen_pass = number }
-
-pub fn arrange(trials: Layout) { @current.arrange(trials) }
-
-pub fn send_beacon() {
-  if not @current.send(@aim) { return }
-  number = @current.passes.size
-  @voyages.push(Voyage { number })
-  @chosen_pass = number
-}
-
-pub fn blow_dust_away() {
-  @current.blow_dust_away()
-  @voyages = []
-}
-
-task pass_time {
-  run while not @voyages.is_empty()
-
-  var last_frame = await Window.next_frame()
-  loop {
-    now = await Window.next_frame()
-    for edit voyage in @voyages { voyage.days += (now - last_frame) / 1000.0 * days_per_second }
-    @voyages = @voyages.filter(voyage => days_since_news(voyage) < afterglow_days)
-    last_frame = now
-  }
-}
