@@ -53,3 +53,13 @@ test "with reduced motion the dust goes at once, and beacons still inside are lo
   expect tab.texts(css(".verdict li")) == ["Mass 6 at C10 missed"]
   expect color_at(tab, 50.0, -50.0).a == 0
 }
+
+test "the true paths come from the planets, and not from a wrong guess" {
+  tab = open_game()
+  send(tab, 0, 10, 10)
+  place(tab, 0.0, -30.0, 5)
+  tab.click("Blow the dust away")
+  tab.click("Blow it away")
+  wait(4s)
+  expect color_at(tab, -28.6, 33.5) == gold
+}

@@ -54,3 +54,15 @@ test "a red arc spans a prediction's miss, and a blue dot shows how late it is" 
   expect color_at(tab, 0.0, 100.0) == red and color_at(tab, 100.0, 0.0) != red
   expect color_at(tab, 45.1, 79.4) == blue
 }
+
+test "the aim's preview follows the trial masses, and doesn't give the planet away" {
+  tab = open_game()
+  tab.type("From", "0")
+  tab.type("Angle", "10")
+  tab.type("Speed", "10")
+
+  // The preview ends in a pale ring, which would pass through here if it knew of the planet.
+  expect color_at(tab, -55.2, 86.2).g < 80
+  place(tab, -50.0, 20.0, 6)
+  expect color_at(tab, -55.2, 86.2).g > 100
+}
