@@ -77,6 +77,18 @@ test "a link opens its cloud, and can be copied again" {
   expect tab.copied() is some(link) and link.ends_with("/?cloud=twins-4")
 }
 
+test "a link gives the same planets in the browser as in the rules' own tests" {
+  tab = open_game(address: "/?cloud=deep-546")
+  tab.click("Blow the dust away")
+  tab.click("Blow it away")
+  wait(4s)
+  expect tab.texts(css(".verdict li :first-child")).sorted()
+    == ["Mass 1 at E10", "Mass 2 at G1", "Mass 4 at L13"]
+  for (x, y) in [(-30.0, 20.0), (-10.0, -70.0), (40.0, 50.0)] {
+    expect color_at(tab, x, y).a == 255
+  }
+}
+
 test "a link never wipes a survey without asking" {
   tab = open_game()
   tab.click("Send beacon")
