@@ -39,6 +39,44 @@ test "a beacon that hits a planet ends there, however small the planet is" (mass
   expect flight.path.last() is some(end) and -planet.radius() < end.x < 0.0
 }
 
+// These are for masses 1 to 9.
+const radii = [2.0, 2.2, 2.4, 2.6, 2.8, 3.0, 3.2, 3.4, 3.6]
+
+test "a planet's size goes by its mass" {
+  mass = each(1..=9)
+  expect Body { at: Vector {}, mass }.radius().is_near(radii[mass - 1], 1e-9)
+}
+
+// Returns how near a beacon's orbit comes to a lone planet in the middle, by Kepler's laws.
+fn closest_approach(launch: Launch, mass: Mass) -> F64 {
+  (strength, speed) = (80.0 * F64(mass), F64(launch.speed))
+  momentum = 100.0 * speed * F64(launch.angle).to_radians().sin()
+  energy = speed.powi(2) / 2.0 - strength / 100.0
+  eccentricity = (1.0 + 2.0 * energy * (momentum / strength).powi(2)).sqrt()
+  momentum.powi(2) / strength / (1.0 + eccentricity)
+}
+
+test "a beacon is lost just when its orbit dips under the planet's surface" {
+  mass = each(1..=9)
+  for speed in 4..=20 {
+    for angle in 0..=12 {
+      launch = Launch { bearing: 40, angle, speed }
+      clearance = closest_approach(launch, mass) - radii[mass - 1]
+
+      // A graze this slight can fall between two steps.
+      if clearance.abs() < 0.05 { continue }
+      expect (fly([Body { at: Vector {}, mass }], launch).outcome is :lost) == (clearance < 0.0)
+    }
+  }
+}
+
+test "any of several planets can stop a beacon" {
+  var planets = [-50.0, 50.0].map(y => Body { at: Vector { y }, mass: 3 })
+  expect fly(planets, eastward).outcome is :emerged(_)
+  planets.insert(each(0..=2), Body { at: Vector {}, mass: 1 })
+  expect fly(planets, eastward).outcome is :lost
+}
+
 test "a beacon may come out on day 55, but one that's still inside on day 60 is lost" {
   giants = [-30.0, 0.0, 30.0].map(x => Body { at: Vector { x }, mass: 9 })
   expect exit_of(giants, Launch { bearing: 0, angle: 65, speed: 4 }).days.is_near(55.1, 0.1)
