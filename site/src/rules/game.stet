@@ -34,7 +34,11 @@ pub fn Game.new(id: CloudId) -> Game {
 
 pub fn Game.id(self) -> CloudId { @cloud.id }
 
-pub fn Game.beacons_left(self) -> Int { beacon_supply(@cloud.id.level) - @passes.size }
+pub fn Game.beacons_left(self) -> Int {
+  claim result >= 0 and result + @passes.size == beacon_supply(@cloud.id.level)
+
+  beacon_supply(@cloud.id.level) - @passes.size
+}
 
 pub fn Game.revealed_planets(self) -> Layout? {
   claim if @is_revealed { result == @cloud.planets } else { result is none }

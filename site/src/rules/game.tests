@@ -4,9 +4,10 @@ import ./evidence { fit }
 const first_light = CloudId { level: :spark, number: 5 }
 
 test "beacons run out, and a repeated launch doesn't use one" {
-  var game = Game(first_light)
-  for bearing in 0..8 {
-    expect game.beacons_left() == 8 - bearing
+  (level, supply) = each((Level.spark, 8), (Level.twins, 12), (Level.nursery, 18), (Level.deep, 24))
+  var game = Game(CloudId { level, number: 5 })
+  for bearing in 0..supply {
+    expect game.beacons_left() == supply - bearing
     expect game.send(Launch { bearing, angle: 0, speed: 20 })
     expect not game.send(Launch { bearing, angle: 0, speed: 20 })
   }

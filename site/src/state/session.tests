@@ -20,6 +20,20 @@ test "leaving a survey that's under way needs a yes, and leaves nothing of it be
   expect trials_of(tab).is_empty() and tab.is_disabled("Undo") and tab.count(css(".sent")) == 0
 }
 
+test "each level is offered with its planets and its beacons" {
+  tab = open_game()
+  tab.click("New cloud")
+  expect tab.texts(css(".level b")) == ["First light", "Twins", "Nursery", "Deep dust"]
+  expect tab.texts(css(".level small")) == [
+    "1 planet, 8 beacons",
+    "2 planets, 12 beacons",
+    "3 planets, 18 beacons",
+    "3 to 5 planets, 24 beacons",
+  ]
+  tab.click(css(".level", showing: "Nursery"))
+  expect cloud_name(tab).starts_with("Nursery") and tab.is_visible("18 beacons left")
+}
+
 test "a perfect survey leads to the next level, with its dust whole" {
   tab = open_game()
   solve_first_cloud(tab)
