@@ -10,6 +10,11 @@ pub table beacon_supply(level: Level) -> Int {
   :deep    => 24
 }
 
+// That's one more than any cloud has planets.
+pub const most_trials = 6
+
+claim every level: Level { level.most < most_trials }
+
 pub data Pass { launch: Launch, outcome: Outcome }
 
 pub type Refusal = dust_is_gone | no_beacons_left | already_sent
@@ -25,6 +30,7 @@ pub type Game {
     identical(pass.outcome, @cloud.planets.fly(pass.launch).outcome)
   }
   claim @passes.size <= beacon_supply(@cloud.id.level)
+  claim @trials.masses.size <= 6
 
 pub fn Game.new(id: CloudId) -> Game {
   claim result.id() == id and result.passes.is_empty() and not result.is_revealed
@@ -67,11 +73,15 @@ pub fn Game.send(edit self, launch: Launch) -> Bool {
   true
 }
 
-// Once the planets have been seen, the guess is final.
+// A guess with too many masses is ignored. Once the planets have been seen, the guess is final.
 pub fn Game.arrange(edit self, trials: Layout) {
-  claim identical(self, if @is_revealed { old self } else { Game { ..old self, trials } })
+  claim if @is_revealed or trials.masses.size > 6 {
+    identical(self, old self)
+  } else {
+    identical(self, Game { ..old self, trials })
+  }
 
-  if not @is_revealed { @trials = trials }
+  if not @is_revealed and trials.masses.size <= most_trials { @trials = trials }
 }
 
 pub fn Game.blow_dust_away(edit self) {

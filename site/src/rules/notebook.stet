@@ -3,7 +3,7 @@
 import json { Json }
 import ./cloud { CloudId }
 import ./game { Game }
-import ./layout { Layout, Site }
+import ./layout { Site }
 import ./physics { Launch, Mass }
 
 pub data Trial { site: Site, mass: Mass }
@@ -27,10 +27,17 @@ pub fn Notebook.new(survey: Game) -> Notebook {
   }
 }
 
+// A save may have been edited, so each step is taken as a player would take it. The game turns down
+// a beacon or a mass that's over its limit, and the rest of the survey is kept.
 pub fn Notebook.replay(self) -> Game {
+  claim result.id() == @id and result.is_revealed == @is_revealed
+
   var survey = Game(@id)
   for launch in @launches { _ = survey.send(launch) }
-  survey.arrange(Layout { masses: Map.of(@trials, trial => (trial.site, trial.mass)) })
+  for trial in @trials {
+    survey.arrange(survey.trials.with_mass(trial.site, trial.mass))
+  }
+
   if @is_revealed { survey.blow_dust_away() }
   survey
 }

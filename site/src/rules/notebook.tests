@@ -1,3 +1,6 @@
+import ../helpers { layout_of }
+import ./layout { Layout }
+
 test "a survey comes back from its saved text as it was" (
   id: CloudId,
   launches: List<Launch>,
@@ -6,7 +9,16 @@ test "a survey comes back from its saved text as it was" (
 ) {
   var survey = Game(id)
   for launch in launches { _ = survey.send(launch) }
-  survey.arrange(trials)
+  for site, mass in trials.masses { survey.arrange(survey.trials.with_mass(site, mass)) }
   if is_revealed { survey.blow_dust_away() }
   expect json.decode<Notebook>(json.encode(Notebook(survey))).replay() == survey
+}
+
+test "a save that's over the limits keeps its first beacons and masses, not counting repeats" {
+  launches = [0, 0, 1, 2, 3, 4, 5, 6, 7, 8].map(bearing => Launch { bearing, angle: 0, speed: 20 })
+  trials = [0, 0, 1, 2, 3, 4, 5, 6, 7].map(x => Trial { site: Site { x, y: 0 }, mass: x + 1 })
+  survey = Notebook { id: CloudId { level: :spark, number: 5 }, launches, trials }.replay()
+  expect Notebook(survey).launches == launches[1..9]
+  expect survey.trials
+    == layout_of([(0, 0, 1), (1, 0, 2), (2, 0, 3), (3, 0, 4), (4, 0, 5), (5, 0, 6)])
 }

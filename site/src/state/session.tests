@@ -84,6 +84,17 @@ test "a save that can't be read gives the first cloud" {
   expect cloud_name(tab) == "First light no. 3 1 planet"
 }
 
+test "a save with eight trial masses opens with the first six, and all of its evidence" {
+  tab = open_game()
+  trials = List.filled_by(8, x => `{"mass":2,"site":{"y":0,"x":` + "{x}}}").join(",")
+  evidence = `"id":{"level":"spark","number":3},"launches":[{"bearing":270,"angle":0,"speed":16}]`
+  tab.store(:local, "survey", "\{{evidence},\"trials\":[{trials}]}")
+  if each(false, true) { tab.reload() }
+  expect trials_of(tab) == ["2 at H8", "2 at I8", "2 at J8", "2 at K8", "2 at L8", "2 at M8"]
+  expect tab.is_disabled("Add mass")
+  expect tab.texts(css("td .seen")) == ["105.5°", "10.7° R", "12.3", "15.6"]
+}
+
 test "a link opens its cloud, and can be copied again" {
   tab = open_game(address: "/?cloud=twins-4")
   expect cloud_name(tab) == "Twins no. 4 2 planets" and tab.address() == "/"

@@ -1,14 +1,13 @@
 // The player's trial masses, and what they predict.
 import extra/undo
 import ../rules/evidence { overall_fit }
+import ../rules/game { most_trials }
 import ../rules/layout { Layout, Site, site_at }
 import ../rules/physics { Body, Mass, cloud_radius, fly }
 import ../rules/reading { Comparison }
 import ../rules/vector { Vector }
 import ./survey
 
-// That's one more than any cloud has planets.
-pub const most_trials = 6
 const usual_mass = 5
 
 // A carried mass snaps to a site that's this near, so a match shows before it's put down.
