@@ -9,6 +9,11 @@ pages are experimental, and has only been tried in Chromium.
     stet test           # runs the tests, many of them in Chromium
     stet release        # writes the site to site/dist
 
+After a change to the physics or to how clouds are made, check that no cloud has changed. It takes
+about six minutes on four cores.
+
+    stet build slow/every_cloud.stet && tmp/every_cloud
+
 ## How to play
 
 1. Drag the launcher round the rim, drag its arrow for the angle and speed, and send a beacon. After
