@@ -15,7 +15,7 @@ import ./tools
 import ./worlds { draw_true_path, draw_world }
 
 live planets: List<Body> = survey.current.revealed_planets()?.bodies() else []
-live true_flights = survey.current.passes.map(pass => fly(@planets, pass.launch))
+live true_flights = survey.current.launches().map(launch => fly(@planets, launch))
 
 // Where the next beacon would go, as far as the player knows.
 live preview = fly(if survey.current.is_revealed { @planets } else { theory.bodies }, survey.aim)

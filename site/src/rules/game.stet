@@ -1,7 +1,9 @@
-// One survey of one cloud. It gives out its planets only through `revealed_planets`.
+// One survey of one cloud. It gives out its planets only through `revealed_planets`, and what
+// became of its beacons only through `readings`.
 import ./cloud { Cloud, CloudId, Level }
 import ./layout { Layout }
 import ./physics { Launch, Outcome }
+import ./reading { Reading, Voyage, afterglow_days, day_of_news }
 
 pub table beacon_supply(level: Level) -> Int {
   :spark   => 8
@@ -15,13 +17,13 @@ pub const most_trials = 6
 
 claim every level: Level { level.most < most_trials }
 
-pub data Pass { launch: Launch, outcome: Outcome }
+data Pass { launch: Launch, outcome: Outcome }
 
 pub type Refusal = dust_is_gone | no_beacons_left | already_sent
 
 pub type Game {
   cloud: Cloud,
-  pub readonly passes: List<Pass> = [],
+  passes: List<Pass> = [],
   pub readonly trials: Layout = Layout {},
   pub readonly is_revealed: Bool = false,
 }
@@ -44,6 +46,47 @@ pub fn Game.beacons_left(self) -> Int {
   claim result >= 0 and result + @passes.size == beacon_supply(@cloud.id.level)
 
   beacon_supply(@cloud.id.level) - @passes.size
+}
+
+pub fn Game.launches(self) -> List<Launch> { @passes.map(pass => pass.launch) }
+
+// Returns the numbers of the beacons that haven't been heard of yet.
+pub fn Game.awaited(self, voyages: [Voyage]) -> List<Int> {
+  require @has_sent(voyages)
+  claim never panics
+
+  voyages.filter(voyage => voyage.days < @news_day(voyage)).map(voyage => voyage.number)
+}
+
+// Returns the voyages that still have something to show.
+pub fn Game.unfinished(self, voyages: [Voyage]) -> List<Voyage> {
+  require @has_sent(voyages)
+  claim never panics
+
+  voyages.filter(voyage => voyage.days - @news_day(voyage) < afterglow_days)
+}
+
+fn Game.has_sent(self, voyages: [Voyage]) -> Bool {
+  voyages.all(voyage => 1 <= voyage.number <= @passes.size)
+}
+
+fn Game.news_day(self, voyage: Voyage) -> F64 { day_of_news(@passes[voyage.number - 1].outcome) }
+
+pub fn Game.readings(self, awaited: [Int]) -> List<Reading> {
+  claim result.size == @passes.size
+  claim every index, pass in @passes {
+    identical(result[index], Reading {
+      number: index + 1,
+      launch: pass.launch,
+      seen: if awaited.has(index + 1) { none } else { @cloud.planets.fly(pass.launch).outcome },
+    })
+  }
+
+  List.filled_by(@passes.size, index => {
+    (pass, number) = (@passes[index], index + 1)
+    seen = if awaited.has(number) { none } else { some(pass.outcome) }
+    Reading { number, launch: pass.launch, seen }
+  })
 }
 
 pub fn Game.revealed_planets(self) -> Layout? {
@@ -98,4 +141,73 @@ pub proof fn right_guess_predicts_every_pass(game: Game) {
   }
 
   layout.equal_layouts_have_the_same_bodies(game.trials, game.cloud.planets, layout.all_sites)
+}
+
+// A beacon is heard of on the day that it comes out, or on day 60 if it never does.
+spec fn is_early(game: Game, voyage: Voyage) -> Bool {
+  require 1 <= voyage.number <= game.passes.size
+
+  match game.passes[voyage.number - 1].outcome {
+    :emerged(exit) => voyage.days < exit.days
+    :lost => voyage.days < 60.0
+  }
+}
+
+// An exit isn't given out before its day, and the wait for a lost beacon is always the same.
+pub proof fn news_comes_on_its_day(game: Game, voyages: [Voyage]) {
+  require game.has_sent(voyages)
+  claim every pass in game.readings(game.awaited(voyages)) {
+    (pass.seen is none)
+      == any voyage in voyages { voyage.number == pass.number and is_early(game, voyage) }
+  }
+}
+
+// Take two surveys with any planets at all, where the player did the same and has heard the same so
+// far. Nothing that the page can ask of a survey tells them apart.
+pub proof fn only_the_news_depends_on_the_planets(
+  one: Game,
+  other: Game,
+  voyages: [Voyage],
+  aim: Launch,
+) {
+  require not one.is_revealed and not other.is_revealed
+  require one.id().level == other.id().level and one.launches() == other.launches()
+  require one.has_sent(voyages)
+  require every voyage in voyages { has_same_news(one, other, voyage) }
+  require every index, pass in one.passes {
+    identical(pass, other.passes[index]) or any voyage in voyages { voyage.number == index + 1 }
+  }
+
+  claim one.awaited(voyages) == other.awaited(voyages)
+  claim identical(one.unfinished(voyages), other.unfinished(voyages))
+  claim identical(one.readings(one.awaited(voyages)), other.readings(other.awaited(voyages)))
+  claim one.refusal(aim) == other.refusal(aim) and one.beacons_left() == other.beacons_left()
+  claim one.revealed_planets() == other.revealed_planets()
+
+  waits_agree(one, other, voyages)
+}
+
+// This goes by induction over the voyages.
+proof fn waits_agree(one: Game, other: Game, voyages: [Voyage]) {
+  require one.has_sent(voyages) and other.has_sent(voyages)
+  require every voyage in voyages { has_same_news(one, other, voyage) }
+  claim one.awaited(voyages) == other.awaited(voyages)
+  claim identical(one.unfinished(voyages), other.unfinished(voyages))
+
+  last = voyages.last() else return
+  early_is_within_afterglow(last.days, one.news_day(last))
+  early_is_within_afterglow(last.days, other.news_day(last))
+  waits_agree(one, other, voyages[..voyages.size - 1])
+}
+
+proof fn early_is_within_afterglow(days: F64, news_day: F64) {
+  claim if days < news_day { days - news_day < afterglow_days }
+}
+
+// Either this beacon ended the same way in both surveys, or it hasn't been heard of in either.
+spec fn has_same_news(one: Game, other: Game, voyage: Voyage) -> Bool {
+  require 1 <= voyage.number <= min(one.passes.size, other.passes.size)
+
+  identical(one.passes[voyage.number - 1], other.passes[voyage.number - 1])
+    or (is_early(one, voyage) and is_early(other, voyage))
 }

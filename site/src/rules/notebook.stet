@@ -21,7 +21,7 @@ pub Notebook is Json
 pub fn Notebook.new(survey: Game) -> Notebook {
   Notebook {
     id: survey.id(),
-    launches: survey.passes.map(pass => pass.launch),
+    launches: survey.launches(),
     trials: survey.trials.masses.map((site, mass) => Trial { site, mass }),
     is_revealed: survey.is_revealed,
   }

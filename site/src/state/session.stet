@@ -20,7 +20,7 @@ live solved = storage.slot("solved", List<CloudId>())
 
 var has_resumed = false
 
-live is_under_way = not survey.current.is_revealed and not survey.current.passes.is_empty()
+live is_under_way = not survey.current.is_revealed and not survey.readings.is_empty()
 
 // A perfect survey leads on to the next level, and any other to another try at this one.
 pub live next_level: Level = if finale.outcome?.stars == 3 {

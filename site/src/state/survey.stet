@@ -3,7 +3,7 @@ import ../rules/cloud { CloudId }
 import ../rules/game { Game }
 import ../rules/layout { Layout }
 import ../rules/physics { Launch }
-import ../rules/reading { Reading, Voyage, afterglow_days, day_of_news }
+import ../rules/reading { Reading, Voyage }
 
 // Everyone starts with this cloud, where the first beacon bends plainly.
 pub const first_cloud = CloudId { level: :spark, number: 3 }
@@ -16,26 +16,18 @@ pub var aim = first_aim
 pub var voyages: List<Voyage> = []
 pub var chosen_pass: Int? = none
 
-pub live awaited: List<Int> = @voyages.filter(it => days_since_news(it) < 0.0).map(it => it.number)
+// This changes far less often than the voyages do, which saves flying the predictions on each
+// frame.
+live awaited: List<Int> = @current.awaited(@voyages)
 
-pub live readings: List<Reading> = List.filled_by(@current.passes.size, index => {
-  (pass, number) = (@current.passes[index], index + 1)
-  Reading {
-    number,
-    launch: pass.launch,
-    seen: if @awaited.has(number) { none } else { pass.outcome },
-  }
-})
-
-fn days_since_news(voyage: Voyage) -> F64 {
-  voyage.days - day_of_news(@current.passes[voyage.number - 1].outcome)
-}
+pub live readings: List<Reading> = @current.readings(@awaited)
 
 pub fn open(opened: Game) {
   @voyages = []
   @current = opened
-  @aim = opened.passes.last()?.launch else first_aim
-  @chosen_pass = if opened.passes.is_empty() { none } else { opened.passes.size }
+  launches = opened.launches()
+  @aim = launches.last() else first_aim
+  @chosen_pass = if launches.is_empty() { none } else { launches.size }
 }
 
 pub fn set_aim(launch: Launch) { @aim = launch }
@@ -46,7 +38,7 @@ pub fn arrange(trials: Layout) { @current.arrange(trials) }
 
 pub fn send_beacon() {
   if not @current.send(@aim) { return }
-  number = @current.passes.size
+  number = @current.launches().size
   @voyages.push(Voyage { number })
   @chosen_pass = number
 }
@@ -63,7 +55,7 @@ task pass_time {
   loop {
     now = await Window.next_frame()
     for edit voyage in @voyages { voyage.days += (now - last_frame) / 1000.0 * days_per_second }
-    @voyages = @voyages.filter(voyage => days_since_news(voyage) < afterglow_days)
+    @voyages = @current.unfinished(@voyages)
     last_frame = now
   }
 }
