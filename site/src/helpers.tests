@@ -10,8 +10,8 @@ pub fn layout_of(masses: [(Int, Int, Int)]) -> Layout {
 
 // The first cloud hides one planet, of mass 6, at C10. That's (-50, 20) in the cloud's units. The
 // figures that page tests expect were worked out by a separate integrator, with a far finer step.
-pub fn open_game(address: Str = "/") -> BrowserTab {
-  tab = open_tab(address)
+pub fn open_game(address: Str = "/", browser: Str = "tab") -> BrowserTab {
+  tab = open_tab(address, browser: browser)
   tab.set_frame_rate(4)
   tab
 }

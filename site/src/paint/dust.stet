@@ -27,7 +27,7 @@ table tints(level: Level) -> (Color, Color) {
 
 // This is slow, so it's done once for each cloud.
 pub fn make_texture(id: CloudId) -> HTMLCanvasElement {
-  noise = Noise { grid_spacing: 95.0, seed: u64(id.number), octaves: 6, gain: 0.55 }
+  noise = noise_for(id)
   var pixels = List<u8>()
   for row in 0..texture_size {
     for column in 0..texture_size {
@@ -48,6 +48,10 @@ pub fn make_texture(id: CloudId) -> HTMLCanvasElement {
   }
 
   texture
+}
+
+fn noise_for(id: CloudId) -> Noise {
+  Noise { grid_spacing: 95.0, seed: u64(id.number), octaves: 6, gain: 0.55 }
 }
 
 fn dust_at(x: F64, y: F64, noise: Noise, level: Level) -> (Color, F64) {
