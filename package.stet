@@ -19,4 +19,7 @@ limits site
   only site/src/state/survey may use site/src/rules/game.Game.awaited
   only site/src/state/survey may use site/src/rules/game.Game.unfinished
 
+  // The page flies beacons only through a Layout or a Guess, which are what the proofs are about.
+  only site/src/rules/layout, site/src/rules/guess may use site/src/rules/physics.fly
+
 ui site/

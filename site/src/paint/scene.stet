@@ -1,7 +1,8 @@
 // Paints one frame from the page's state, back to front.
 import browser
 import ../rules/handles { Badge }
-import ../rules/physics { Body, fly }
+import ../rules/layout { Layout }
+import ../rules/physics { Body }
 import ../state/finale
 import ../state/survey
 import ../state/theory
@@ -14,11 +15,16 @@ import ./predictions
 import ./tools
 import ./worlds { draw_true_path, draw_world }
 
-live planets: List<Body> = survey.current.revealed_planets()?.bodies() else []
-live true_flights = survey.current.launches().map(launch => fly(@planets, launch))
+live revealed: Layout = survey.current.revealed_planets() else Layout {}
+live planets: List<Body> = @revealed.bodies()
+live true_flights = survey.current.launches().map(launch => @revealed.fly(launch))
 
 // Where the next beacon would go, as far as the player knows.
-live preview = fly(if survey.current.is_revealed { @planets } else { theory.bodies }, survey.aim)
+live preview = if survey.current.is_revealed {
+  @revealed.fly(survey.aim)
+} else {
+  theory.current.fly(survey.aim)
+}
 
 pub fn draw(brush: Brush, texture: HTMLCanvasElement, seconds: F64) {
   if finale.cleared < 1.0 { dust.draw(brush, texture, seconds, finale.cleared) }

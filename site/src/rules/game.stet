@@ -1,6 +1,7 @@
 // One survey of one cloud. It gives out its planets only through `revealed_planets`, and what
 // became of its beacons only through `readings`.
 import ./cloud { Cloud, CloudId, Level }
+import ./guess { Guess, Hold }
 import ./layout { Layout }
 import ./physics { Launch, Outcome }
 import ./reading { Reading, Voyage, afterglow_days, day_of_news }
@@ -141,6 +142,29 @@ pub proof fn right_guess_predicts_every_pass(game: Game) {
   }
 
   layout.equal_layouts_have_the_same_bodies(game.trials, game.cloud.planets, layout.all_sites)
+}
+
+// The same goes for the predictions that the page shows, right along each path. It holds as soon as
+// the last mass snaps into place, before it's put down.
+pub proof fn right_guess_shows_the_true_paths(
+  game: Game,
+  hold: Hold?,
+  awaited: [Int],
+  placed: Layout,
+) {
+  require match hold {
+    none => identical(placed, game.trials)
+    some(held) => held.snapped_to(game.trials) is some(site)
+      and identical(placed, game.trials.with_move(held.from, site))
+  }
+
+  require placed == game.cloud.planets
+  claim every comparison in Guess(game.trials, hold).compare(game.readings(awaited)) {
+    identical(comparison.predicted, game.cloud.planets.fly(comparison.pass.launch))
+      and if comparison.pass.seen is some(seen) { identical(comparison.predicted.outcome, seen) }
+  }
+
+  layout.equal_layouts_have_the_same_bodies(placed, game.cloud.planets, layout.all_sites)
 }
 
 // A beacon is heard of on the day that it comes out, or on day 60 if it never does.

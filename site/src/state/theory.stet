@@ -2,18 +2,14 @@
 import extra/undo
 import ../rules/evidence { overall_fit }
 import ../rules/game { most_trials }
+import ../rules/guess { Guess, Hold }
 import ../rules/layout { Layout, Site, site_at }
-import ../rules/physics { Body, Mass, cloud_radius, fly }
+import ../rules/physics { Body, Mass }
 import ../rules/reading { Comparison }
 import ../rules/vector { Vector }
 import ./survey
 
 const usual_mass = 5
-
-// A carried mass snaps to a site that's this near, so a match shows before it's put down.
-const snap_distance = 3.0
-
-data Hold { from: Site, at: Vector }
 
 var last_hold: Hold? = none
 var history = undo.History<Layout>.new()
@@ -37,30 +33,21 @@ pub live chosen: Site? = if @is_locked {
 // A carried mass stays in the layout until it's put down. The hold lapses if a key removes it.
 live hold: Hold? = if @last_hold?.from == @chosen { @last_hold } else { none }
 
-// Where the carried mass would settle. It's none outside the cloud, where masses are thrown away.
-pub live landing: Site? = if @hold is some(hold) and hold.at.length() <= cloud_radius {
-  @trials.without(hold.from).nearest_free_site(hold.at)
-} else {
-  none
-}
-
+pub live landing: Site? = if @hold is some(hold) { hold.landing(@trials) } else { none }
 pub live chosen_body: Body? = place_chosen()
 
-pub live bodies: List<Body> = @trials.bodies().filter_map(body => {
-  if @hold?.from.point() != body.at { body } else if @landing is none { none } else { @chosen_body }
-})
-
-pub live comparisons: List<Comparison> =
-  survey.readings.map(pass => { Comparison { pass, predicted: fly(@bodies, pass.launch) } })
-
+pub live current = Guess(@trials, @hold)
+pub live bodies: List<Body> = @current.bodies
+pub live comparisons: List<Comparison> = @current.compare(survey.readings)
 pub live fits = @comparisons.filter_map(comparison => comparison.fit())
 pub live fit = overall_fit(@fits)
 
 fn place_chosen() -> Body? {
   site = try @chosen
-  var at = @hold?.at else site.point()
-  if @landing is some(landing) and landing.point().distance_to(at) <= snap_distance {
-    at = landing.point()
+  at = if @hold is some(hold) {
+    hold.snapped_to(@trials)?.point() else hold.at
+  } else {
+    site.point()
   }
 
   Body { at, mass: try @trials.masses.get(site) }

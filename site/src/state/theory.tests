@@ -66,3 +66,21 @@ test "the aim's preview follows the trial masses, and doesn't give the planet aw
   place(tab, -50.0, 20.0, 6)
   expect color_at(tab, -55.2, 86.2).g > 100
 }
+
+test "every one of six masses counts toward the predictions, and the right five match slow passes" {
+  set_time_limit(120s)
+  tab = open_game(address: "/?cloud=deep-95")
+  for bearing in [0, 120, 240] { send(tab, bearing, 40, 5) }
+  wait(6s)
+  for (x, y, mass) in [
+    (40.0, 50.0, 4), (0.0, -60.0, 8), (-60.0, -20.0, 2), (10.0, 0.0, 1), (50.0, -30.0, 1),
+  ] {
+    expect not tab.is_visible("100% fit")
+    place(tab, x, y, mass)
+  }
+
+  expect tab.is_visible("100% fit") and tab.is_visible("3 of 3 matched")
+  expect tab.texts(css("td .predicted :last-child")) == tab.texts(css("td .seen"))
+  place(tab, -20.0, 70.0, 1)
+  expect not tab.is_visible("100% fit")
+}
