@@ -37,6 +37,9 @@ const least_changed_passes = 4
 // These are all brisk. A slow pass is thrown by almost anything, so it would show little.
 const sample_launches: List<Launch> = list_sample_launches()
 
+claim sample_launches.size == 24
+claim every later in 0..24 { not sample_launches[..later].has(sample_launches[later]) }
+
 fn list_sample_launches() -> List<Launch> {
   var launches = List<Launch>()
   for bearing in 0..360 by 45 {
@@ -47,8 +50,23 @@ fn list_sample_launches() -> List<Launch> {
 }
 
 pub type Cloud { pub readonly id: CloudId, pub readonly planets: Layout }
-  claim every site, _ in @planets.masses { changed_passes(@planets, site) >= least_changed_passes }
+  claim every site, _ in @planets.masses { visible_changes(@planets, @planets.without(site)) >= 4 }
+  claim is_spread_out(@planets)
+  claim every _, mass in @planets.masses { mass >= @id.level.lightest }
   claim @id.level.fewest <= @planets.masses.size <= @id.level.most
+
+// This is what `changed_passes` has to count. It's kept apart so that one slip can't change both.
+spec fn visible_changes(planets: Layout, others: Layout) -> Int {
+  sample_launches.count(launch => {
+    differ_visibly(planets.fly(launch).outcome, others.fly(launch).outcome)
+  })
+}
+
+pub spec fn is_spread_out(planets: Layout) -> Bool {
+  every site, _ in planets.masses {
+    every other, _ in planets.masses { other == site or other.steps_to(site) >= 3 }
+  }
+}
 
 // Scatters planets until a cloud is worth keeping. Most first tries are.
 pub fn Cloud.new(id: CloudId) -> Cloud {
@@ -63,9 +81,18 @@ pub fn Cloud.new(id: CloudId) -> Cloud {
 }
 
 fn scatter(edit rng: Rng, count: Int, lightest: Int) -> Layout {
+  claim is_spread_out(result)
+  claim every _, mass in result.masses { mass >= lightest }
+
   var planets = Layout {}
   var open = all_sites
   for _ in 0..count {
+    invariant is_spread_out(planets)
+    invariant every _, mass in planets.masses { mass >= lightest }
+    invariant every taken, _ in planets.masses {
+      every free in open { free.steps_to(taken) >= 3 }
+    }
+
     site = rng.choice(open) else break
     planets = planets.with_mass(site, rng.between(lightest, 9))
     open.retain(other => other.steps_to(site) >= least_separation)
@@ -80,6 +107,8 @@ fn is_worth_keeping(planets: Layout) -> Bool {
 
 // Counts the sample passes that end visibly differently without the planet at `site`.
 fn changed_passes(planets: Layout, site: Site) -> Int {
+  claim result == visible_changes(planets, planets.without(site))
+
   others = planets.without(site)
   sample_launches.count(launch => {
     differ_visibly(planets.fly(launch).outcome, others.fly(launch).outcome)

@@ -51,6 +51,13 @@ pub fn overall_fit(fits: [Percent]) -> Int {
 }
 
 pub fn differ_visibly(a: Outcome, b: Outcome) -> Bool {
+  claim result
+    == if a is :emerged(one) and b is :emerged(other) {
+      one.at.distance_to(other.at) >= 5.0
+    } else {
+      (a is :lost) != (b is :lost)
+    }
+
   match (a, b) {
     (:emerged(one), :emerged(other)) => one.at.distance_to(other.at) >= visible_gap
     (:lost, :lost) => false

@@ -44,9 +44,23 @@ pub data Layout { masses: Map<Site, Mass> = Map() }
 
 // The bodies are in the grid's order and not the order they were placed in. Otherwise a right guess
 // would add up its pulls in another order, round differently, and drift off the real path.
-pub fn Layout.bodies(self) -> List<Body> { @bodies_at(all_sites) }
+pub fn Layout.bodies(self) -> List<Body> {
+  // No mass is left out of the physics.
+  claim every site, mass in @masses {
+    any body in result { identical(body, Body { at: site.point(), mass }) }
+  }
+
+  prove every site, _ in @masses { all_sites.has(site) } by { every_site_is_listed(site) }
+  @bodies_at(all_sites)
+}
 
 fn Layout.bodies_at(self, sites: [Site]) -> List<Body> {
+  claim every site in sites {
+    if @masses.get(site) is some(mass) {
+      any body in result { identical(body, Body { at: site.point(), mass }) }
+    }
+  }
+
   sites.filter_map(site => Body { at: site.point(), mass: try @masses.get(site) })
 }
 
@@ -80,6 +94,10 @@ pub fn Layout.with_move(self, from: Site, to: Site) -> Layout {
 
   // No mass is ever swallowed by another, or left behind as a copy.
   claim result.masses.size == @masses.size
+  claim @masses.has(to) or not result.masses.has(from)
+  claim every other: Site {
+    other == from or other == to or result.masses.get(other) == @masses.get(other)
+  }
 
   mass = @masses.get(from) else return self
   if @masses.has(to) { return self }
@@ -98,4 +116,16 @@ pub proof fn equal_layouts_have_the_same_bodies(a: Layout, b: Layout, sites: [Si
   if sites.size > 0 {
     equal_layouts_have_the_same_bodies(a, b, sites[..sites.size - 1])
   }
+}
+
+proof fn every_site_is_listed(site: Site) {
+  claim all_sites.has(site)
+
+  prove every x in -7..=7 {
+    every y in -7..=7 {
+      if site_at(x, y) is some(found) { all_sites.has(found) }
+    }
+  }
+
+  prove site_at(site.x, site.y) == site
 }
