@@ -62,7 +62,7 @@ spec fn visible_changes(planets: Layout, others: Layout) -> Int {
   })
 }
 
-pub spec fn is_spread_out(planets: Layout) -> Bool {
+spec fn is_spread_out(planets: Layout) -> Bool {
   every site, _ in planets.masses {
     every other, _ in planets.masses { other == site or other.steps_to(site) >= 3 }
   }

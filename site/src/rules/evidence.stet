@@ -28,6 +28,8 @@ pub fn fit(seen: Outcome, predicted: Outcome) -> Percent {
     result == (if predicted is :lost { 100 } else { 0 })
   }
 
+  claim if seen is :emerged(_) and predicted is :lost { result == 0 }
+
   match (seen, predicted) {
     (:emerged(a), :emerged(b)) => fit_of_miss(miss(a, b))
     (:lost, :lost) => 100
