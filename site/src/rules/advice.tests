@@ -45,3 +45,18 @@ test "a match isn't called the answer while there are too few masses, or another
   tab.click("Beacon 1")
   expect advice_in(tab).starts_with("Beacon 1 matches, but some others don't.")
 }
+
+test "a bend to the left is called that" {
+  tab = open_game()
+  send(tab, 90, 0, 16)
+  wait(2s)
+  expect advice_in(tab).contains("° to its left, pulled along the gold beam.")
+}
+
+test "a player with no beacons left isn't told to send another" {
+  tab = open_game()
+  for speed in 13..=20 { send(tab, 270, 22, speed) }
+  wait(6s)
+  place(tab, -50.0, 20.0, 6)
+  expect advice_in(tab) == "Every pass matches. Blow the dust away when you're ready."
+}

@@ -64,6 +64,17 @@ test "a second finger is ignored, and an interrupted drag changes nothing" {
   expect color_at(tab, -1.8, 0.0) == blue
 }
 
+test "a second finger can't move what the first one holds" {
+  tab = open_game()
+  place(tab, 0.0, 0.0, 2)
+  (x, y) = pixel_of(tab, 0.0, 0.0)
+  tab.finger_down(css("canvas"), x, y)
+  tab.finger_down(css("canvas"), x + 170.0, y - 60.0, finger: 2)
+  tab.finger_move(css("canvas"), x + 90.0, y + 90.0, finger: 2)
+  tab.finger_up()
+  expect trials_of(tab) == ["2 at H8"]
+}
+
 test "pressing an exit's number chooses its pass" {
   tab = open_game()
   send(tab, 270, 0, 16)

@@ -10,6 +10,8 @@ test "a cloud can be solved with keys alone" {
   expect trials_of(tab) == ["6 at C10"] and tab.texts(css(".fit")) == ["100%"]
   tab.press("ctrl+z")
   expect trials_of(tab) == ["5 at C10"]
+  tab.press("ctrl+shift+z")
+  expect trials_of(tab) == ["6 at C10"]
 }
 
 test "a nudged mass hops over another, and stops at the edge of the grid" {

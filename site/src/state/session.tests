@@ -1,5 +1,7 @@
 import test_tabs { css, wait }
-import ../helpers { cloud_name, color_at, open_game, solve_first_cloud, trials_of }
+import ../helpers {
+  cloud_name, color_at, open_game, place, point_at, press_at, solve_first_cloud, trials_of,
+}
 
 with test_tabs
 
@@ -62,6 +64,38 @@ test "a solved cloud stays solved, and is counted once" {
   expect tab.is_visible("Exactly right")
   tab.click("New cloud")
   expect tab.texts(css(".level .earned")) == ["★ 1 solved"]
+}
+
+test "a near miss earns two stars, and neither counts as solved nor leads to the next level" {
+  tab = open_game()
+  place(tab, -40.0, 20.0, 6)
+  tab.click("Blow the dust away")
+  tab.click("Blow it away")
+  expect tab.is_visible("Very close") and tab.count(css(".stars .earned")) == 2
+  expect tab.is_visible("Next cloud: First light")
+  tab.click("New cloud")
+  expect tab.count(css(".level")) == 4 and tab.count(css(".level .earned")) == 0
+}
+
+test "a perfect survey of the last level leads to another at that level" {
+  tab = open_game(address: "/?cloud=deep-1")
+  for (x, y, mass) in [(20.0, -20.0, 7), (30.0, 60.0, 2), (0.0, -60.0, 2)] {
+    place(tab, x, y, mass)
+  }
+
+  tab.click("Blow the dust away")
+  tab.click("Blow it away")
+  expect tab.is_visible("Exactly right") and tab.is_visible("Next cloud: Deep dust")
+}
+
+test "a drag ends when another tab changes the survey" {
+  (one, other) = (open_game(), open_game())
+  press_at(one, -100.0, 0.0)
+  point_at(one, 0.0, 100.0)
+  expect one.value("From") == "180"
+  other.click("Add mass")
+  point_at(one, 100.0, 0.0)
+  expect one.value("From") == "270" and trials_of(one) == ["5 at H8"]
 }
 
 test "two tabs work on one survey" {

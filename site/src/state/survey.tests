@@ -21,11 +21,13 @@ test "clouds of three planets and of five read the same, until their news differ
   five = open_game(address: "/?cloud=deep-6", browser: "another")
 
   for tab in [three, five] {
-    // This guess is right in the first cloud, and the pointer rests on a planet of the second.
+    // This mass is a planet of the first cloud.
     place(tab, 20.0, -20.0, 7)
 
     // The first cloud traps this beacon for good, and in the second it crashes on day 23.
     send(tab, 210, 10, 4)
+
+    // The pointer rests on a planet of the second.
     point_at(tab, -40.0, 20.0)
   }
 
