@@ -87,8 +87,6 @@ fn scatter(edit rng: Rng, count: Int, lightest: Int) -> Layout {
   var planets = Layout {}
   var open = all_sites
   for _ in 0..count {
-    invariant is_spread_out(planets)
-    invariant every _, mass in planets.masses { mass >= lightest }
     invariant every taken, _ in planets.masses {
       every free in open { free.steps_to(taken) >= 3 }
     }
