@@ -27,32 +27,55 @@ Your survey is saved in the browser, and the link button gives a friend the same
 
 ## The rules that it keeps
 
-**Proved**
+**Proved.** The proofs are about the functions in rules/, and about calls that return. That the page
+gives them the right values, and shows their answers, is only tested.
 
 - Sending a beacon, changing the trial masses and blowing the dust away all leave the planets as
   they were. (That masses are whole numbers from 1 to 9 is part of their type.)
-- Each recorded outcome is what those planets do to that beacon.
-- Trial masses that equal the planets predict every recorded outcome to the last bit, in whatever
-  order they were placed. That the page draws and scores those predictions is only tested.
-- A beacon is sent just when there's one left, its launch is new and the dust is still there.
+- Each outcome that a survey reports is what those planets do to that beacon, and every planet is
+  handed to the physics.
+- A survey gives away nothing but the news so far. If two surveys of one level have had the same
+  launches and the same news, and still have their dust, they give the same readings, waits and
+  refusals, whatever their planets are. A new way to ask a survey something has to be added to that
+  proof, `only_the_news_depends_on_the_planets`, by hand.
+- A beacon on its way is reported once the day of its exit has come, or day 60 if it's lost, and not
+  before. Counting the days is only tested.
 - A survey hands over its planets only once the dust is gone, and after that the guess can't change.
-- Three stars go to the exactly right guess, and to no other.
+- Trial masses that equal the planets predict every path and outcome to the last bit, in whatever
+  order they were placed, and even while the last is held, snapped to its site. That's proved of
+  `Guess.compare`, which gives the page its predictions. Drawing and scoring them is only tested.
+- A beacon is sent just when there's one left, its launch is new and the dust is still there. How
+  many each level starts with is only tested.
+- A survey never has more than six trial masses, even if it comes from a save, and it takes any
+  guess of six or fewer while the dust is there.
+- A cloud's planets are at least three steps apart, and as many and as heavy as its level says. The
+  levels' own figures are only tested.
+- Three stars go to the exactly right guess, and to no other. Any other guess gets two just when it
+  has one mass for each planet, within a step of it, and otherwise one just when it's that near any
+  planet. The count of strays is only tested.
 - The overall fit is 100% just when there's a pass and every pass scores 100. How one pass is scored
-  is only tested, unless its beacon was lost.
-- Moving a trial mass to another site never loses or copies one.
+  is only tested, unless the real beacon or the predicted one was lost.
+- Moving a trial mass to another site never loses or copies one, or changes any other.
 
-**Checked on every cloud.** Removing any one planet has to visibly change at least 4 of 24 sample
-passes, by moving the exit about three degrees round the rim or changing whether the beacon comes
-out. It's proved that no cloud can be made without passing that check. What counts as visible, and
-that the search for a cloud ends, are only tested.
+**Refused by the compiler.** Private fields and the `only` lines in package.stet stop the views and
+the painting from making a cloud out of its id, peeking through a spare survey, reading an outcome
+early, or flying a beacon past a list of bodies of their own. They don't stop the modules that those
+lines list from passing a secret on, so read a change to one of those with that in mind.
+
+**Checked on every cloud.** Removing any one planet has to visibly change at least 4 of 24 different
+sample passes, by moving the exit about three degrees round the rim or changing whether the beacon
+comes out. It's proved that no cloud can be made without passing that check.
 
 **Only tested**
 
 - The physics, against straight chords, Newton's deflection, conservation of energy and figures from
-  a separate, finer integrator. Real and trial beacons go through the same function.
-- The dust is opaque, an exit isn't shown before its day, and the wait for a lost beacon doesn't
-  tell when it crashed.
-- The log's figures, the main marks on the canvas, the hints, the advice and the lesser verdicts.
+  a separate, finer integrator. Each planet's size, and which beacons hit it, against Kepler's laws.
+- An id always gives the same planets, and the search for them ends. The gate pins over 200 clouds,
+  from every level, with some on each side of the check's line. The slow check pins all 399,996, as
+  native code. Only a few are checked in a browser.
+- What's shown doesn't give the planets away. Two different clouds read alike until their news
+  differs, and in one cloud the pixels over each planet and along a true path are bare, opaque dust.
+- The log's figures, the main marks on the canvas, the hints, the advice and the verdict's wording.
 - Dragging, interrupted gestures, keys, undo, saving, two tabs, links and small screens.
 
 Nothing promises that only one layout fits a given set of passes. With few beacons, a wrong guess
@@ -61,13 +84,17 @@ can reach 100%.
 ## Choices where the brief was silent
 
 - Planets sit on a grid, at least three steps apart, so that a guess can be exactly right.
-- Beacons are limited. One is lost if it hits a planet or is still inside after 60 days.
+- The levels have 8, 12, 18 and 24 beacons. One is lost if it hits a planet or is still inside after
+  60 days.
+- A planet's radius is 2% of the cloud's at mass 1, and grows evenly to 3.6% at mass 9.
+- There's room for six trial masses. A save that has more opens with its first six.
 - An exit includes its direction. A pass matches within 1% of the cloud's radius, 1°, 0.1 km/s and
   0.1 days, or if both the real beacon and the predicted one are lost.
 - Two stars need a trial mass within a step of every planet, and none left over. One star needs that
   for any planet.
 - Revealed planets are drawn larger than life, so a near miss can seem to graze one.
-- All of a browser's tabs share one survey.
+- All of a browser's tabs share one survey. The wait for a beacon isn't saved, so a reload or a
+  change from another tab ends it, and the other tabs show its outcome at once.
 
 ## The code
 
