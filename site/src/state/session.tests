@@ -169,3 +169,16 @@ test "a question about one cloud is withdrawn when another tab opens the next" {
   _ = open_game(address: "/?cloud=twins-4")
   expect cloud_name(tab) == "Twins no. 4 2 planets" and not tab.is_visible("Blow it away")
 }
+
+test "a link that was opened twice can't wipe the evidence gathered in its cloud since" {
+  set_time_limit(120s)
+  forgotten = open_game()
+  forgotten.click("Send beacon")
+  forgotten.visit("/?cloud=twins-4")
+  expect forgotten.is_visible("Leave")
+  playing = open_game(address: "/?cloud=twins-4")
+  playing.click("Leave")
+  playing.click("Send beacon")
+  if forgotten.is_visible("Leave") { forgotten.click("Leave") }
+  expect playing.texts(css(".supply")) == ["11 beacons left"]
+}
