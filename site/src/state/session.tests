@@ -1,4 +1,4 @@
-import test_tabs { css, wait }
+import test_tabs { BrowserTab, css, wait }
 import ../helpers {
   cloud_name, color_at, open_game, place, point_at, press_at, solve_first_cloud, trials_of,
 }
@@ -162,12 +162,29 @@ test "a link never wipes a survey without asking" {
   expect tab.is_visible("12 beacons left")
 }
 
+// These are all the ways in which the page comes to ask before it does something for good.
+type Question = blow_dust | pick_level | follow_link
+
+fn raise(tab: BrowserTab, question: Question) {
+  match question {
+    :blow_dust => tab.click("Blow the dust away")
+    :follow_link => tab.visit("/?cloud=nursery-1")
+    :pick_level => {
+      tab.click("New cloud")
+      tab.click(css(".level", showing: "Nursery"))
+    }
+  }
+}
+
 test "a question about one cloud is withdrawn when another tab opens the next" {
+  set_time_limit(120s)
   tab = open_game()
-  tab.click("Blow the dust away")
-  expect tab.is_visible("Blow it away")
-  _ = open_game(address: "/?cloud=twins-4")
-  expect cloud_name(tab) == "Twins no. 4 2 planets" and not tab.is_visible("Blow it away")
+  tab.click("Send beacon")
+  raise(tab, each(Question.all))
+  expect tab.count(css("dialog")) == 1
+  open_game(address: "/?cloud=twins-4").click("Leave")
+  expect cloud_name(tab) == "Twins no. 4 2 planets" and tab.count(css("dialog")) == 0
+  expect tab.address() == "/"
 }
 
 test "a link that was opened twice can't wipe the evidence gathered in its cloud since" {
