@@ -38,8 +38,10 @@ task arrive {
 fn follow_link(code: Text) {
   match read_code(code) {
     none => toasts.show("That link doesn't name a cloud.", kind: :warning)
-    some(id) => if id != survey.current.id() { await switch_to(id) }
+    some(id) => if id != survey.current.id() { switch_to(id) }
   }
+
+  await until not switch_to.running
 
   // Otherwise a reload would go back to the link's cloud, long after it was left.
   router.replace("/")
@@ -67,17 +69,21 @@ task keep_saved {
   }
 }
 
-fn resume() { open(@saved.value.replay()) }
+fn resume() {
+  // A question about leaving one cloud mustn't be answered for another.
+  if @saved.value.id != survey.current.id() { switch_to.stop() }
+  open(@saved.value.replay())
+}
 
 pub fn solved_count(level: Level) -> Int { @solved.value.count(id => id.level == level) }
 
-pub action start_new(level: Level) {
-  skip if running
-
-  await switch_to(CloudId { level, number: 1 + Random.below(99_999) })
+pub fn start_new(level: Level) {
+  switch_to(CloudId { level, number: 1 + Random.below(99_999) })
 }
 
-fn switch_to(id: CloudId) {
+action switch_to(id: CloudId) {
+  skip if running
+
   if not @is_under_way or await may_abandon() { open(Game(id)) }
 }
 
