@@ -199,3 +199,23 @@ test "a link that was opened twice can't wipe the evidence gathered in its cloud
   if forgotten.is_visible("Leave") { forgotten.click("Leave") }
   expect playing.texts(css(".supply")) == ["11 beacons left"]
 }
+
+// A tab that's frozen, or that Back brings out of the browser's cache, hears of no saves meanwhile.
+fn save_unheard(tab: BrowserTab, cloud: Str) {
+  launches = List.filled_by(3, bearing => `{"angle":0,"speed":16,"bearing":` + "{bearing}}")
+  text = "\{\"id\":{cloud},\"launches\":[{launches.join(",")}]}"
+  tab.store(:local, "survey", text, is_heard: false)
+}
+
+const twins_4 = `{"level":"twins","number":4}`
+
+test "a tab that was asleep carries on from the newest survey" {
+  tab = open_game()
+  tab.hide()
+  save_unheard(tab, twins_4)
+  tab.show()
+  tab.click("Add mass")
+  tab.reload()
+  expect cloud_name(tab) == "Twins no. 4 2 planets"
+  expect tab.is_visible("9 beacons left") and trials_of(tab) == ["5 at H8"]
+}
