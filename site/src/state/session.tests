@@ -219,3 +219,36 @@ test "a tab that was asleep carries on from the newest survey" {
   expect cloud_name(tab) == "Twins no. 4 2 planets"
   expect tab.is_visible("9 beacons left") and trials_of(tab) == ["5 at H8"]
 }
+
+test "no move saves over work that the tab hasn't heard of" {
+  set_time_limit(120s)
+  (cloud, left) = each((twins_4, 9), (`{"level":"spark","number":3}`, 5))
+  tab = open_game()
+  save_unheard(tab, cloud)
+  match each(0..4) {
+    0 => tab.click("Send beacon")
+    1 => tab.click("Add mass")
+    2 => raise(tab, :pick_level)
+    else => {
+      raise(tab, :blow_dust)
+      tab.click("Blow it away")
+    }
+  }
+
+  expect tab.texts(css(".supply")) == ["{left} beacons left"] and tab.count(css(".verdict")) == 0
+  expect tab.stored(:local, "survey") is some(text) and text.contains(cloud)
+}
+
+test "work that there's no room to save stays on the page, and is saved once there is" {
+  tab = open_game()
+  tab.click("Send beacon")
+  tab.set_storage_full(true)
+  tab.click("Add mass")
+  tab.hide()
+  tab.show()
+  tab.click("Add mass")
+  tab.set_storage_full(false)
+  tab.click("Mass 3")
+  tab.reload()
+  expect trials_of(tab) == ["3 at H7", "5 at H8"] and tab.is_visible("7 beacons left")
+}
