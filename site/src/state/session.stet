@@ -62,10 +62,22 @@ task keep_saved {
   run while @has_resumed
   restart on survey.current
 
-  latest = Notebook(survey.current)
-  if latest != @saved.value { @saved.set(latest) }
+  (known, latest) = (copy @saved.value, Notebook(survey.current))
   if finale.outcome?.stars == 3 {
     @solved.change(ids => if not ids.has(latest.id) { ids.push(latest.id) })
+  }
+
+  // If there's a save that this tab hasn't heard of, that one stands, and is resumed.
+  if latest != known {
+    @saved.change(newest => if newest == known { newest = copy latest })
+  }
+}
+
+// A tab hears of no saves while it's frozen, or while the browser keeps it for the Back button.
+task catch_up {
+  loop {
+    await Window.wait_for(["visibilitychange", "pageshow"])
+    @saved.read_again()
   }
 }
 

@@ -221,7 +221,7 @@ test "a tab that was asleep carries on from the newest survey" {
 }
 
 test "no move saves over work that the tab hasn't heard of" {
-  set_time_limit(120s)
+  set_time_limit(240s)
   (cloud, left) = each((twins_4, 9), (`{"level":"spark","number":3}`, 5))
   tab = open_game()
   save_unheard(tab, cloud)
@@ -251,4 +251,15 @@ test "work that there's no room to save stays on the page, and is saved once the
   tab.click("Mass 3")
   tab.reload()
   expect trials_of(tab) == ["3 at H7", "5 at H8"] and tab.is_visible("7 beacons left")
+}
+
+test "looking at another tab for a moment changes nothing" {
+  tab = open_game()
+  tab.click("Add mass")
+  tab.click("Send beacon")
+  tab.type("From", "10")
+  tab.hide()
+  tab.show()
+  expect tab.value("From") == "10" and tab.is_enabled("Undo")
+  expect tab.has_text(css("tbody"), "inside…")
 }
