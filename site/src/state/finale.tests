@@ -1,5 +1,5 @@
 import test_tabs { css, role, wait }
-import ../helpers { color_at, gold, open_game, place, press_at, release_at, send }
+import ../helpers { color_at, gold, open_game, place, point_at, press_at, release_at, send }
 
 with test_tabs
 
@@ -62,4 +62,16 @@ test "the true paths come from the planets, and not from a wrong guess" {
   tab.click("Blow it away")
   wait(4s)
   expect color_at(tab, -28.6, 33.5) == gold
+}
+
+test "a guess that shows a 100% fit in the middle of a drag is the one that's judged" {
+  tab = open_game()
+  send(tab, 0, 10, 10)
+  wait(2s)
+  place(tab, 0.0, -30.0, 6)
+  press_at(tab, 0.0, -30.0)
+  point_at(tab, -50.0, 20.0)
+  expect tab.is_visible("100% fit")
+  tab.press_in("Blow the dust away", "enter")
+  expect tab.texts(css(".verdict li")) == ["Mass 6 at C10 found exactly"]
 }
