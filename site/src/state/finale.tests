@@ -1,5 +1,7 @@
 import test_tabs { css, role, wait }
-import ../helpers { color_at, gold, open_game, place, point_at, press_at, release_at, send }
+import ../helpers {
+  color_at, gold, open_game, pixel_of, place, point_at, press_at, release_at, send,
+}
 
 with test_tabs
 
@@ -74,4 +76,26 @@ test "a guess that shows a 100% fit in the middle of a drag is the one that's ju
   expect tab.is_visible("100% fit")
   tab.press_in("Blow the dust away", "enter")
   expect tab.texts(css(".verdict li")) == ["Mass 6 at C10 found exactly"]
+}
+
+test "a mass in hand is put down before the guess is questioned or judged" {
+  set_time_limit(120s)
+  (x, y, is_questioned, line) = each(
+    (-46.0, 22.0, false, "Mass 6 at C10 found exactly"),
+    (-41.0, 20.0, true, "Mass 6 at C10 you had 6 at D10"),
+    (90.0, 90.0, true, "Mass 6 at C10 missed"),
+  )
+
+  tab = open_game()
+  send(tab, 0, 10, 10)
+  wait(2s)
+  place(tab, -50.0, 20.0, 6)
+  (from, to) = (pixel_of(tab, -50.0, 20.0), pixel_of(tab, x, y))
+  tab.finger_down(css("canvas"), from.0, from.1)
+  tab.finger_move(css("canvas"), to.0, to.1)
+  tab.click("Blow the dust away")
+  expect tab.is_visible("Blow it away") == is_questioned
+  if is_questioned { tab.click("Blow it away") }
+  tab.finger_up()
+  expect tab.texts(css(".verdict li")) == [line]
 }

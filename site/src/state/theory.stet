@@ -33,6 +33,9 @@ pub live chosen: Site? = if @is_locked {
 // A carried mass stays in the layout until it's put down. The hold lapses if a key removes it.
 live hold: Hold? = if @last_hold?.from == @chosen { @last_hold } else { none }
 
+// Otherwise the verdict would be on another guess than the one that the gauge was scoring.
+tested claim if @is_locked { @last_hold is none }
+
 pub live landing: Site? = if @hold is some(hold) { hold.landing(@trials) } else { none }
 pub live chosen_body: Body? = place_chosen()
 
