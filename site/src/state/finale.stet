@@ -1,6 +1,7 @@
 // Blowing the dust away, and what it leaves.
 import widgets/dialog
 import ../rules/verdict { Verdict, judge }
+import ./gestures
 import ./survey
 import ./theory
 
@@ -16,6 +17,7 @@ pub live outcome: Verdict? = survey.current.revealed_planets().map(it => judge(i
 pub action blow_dust_away() {
   restart if running
 
+  gestures.finish()
   if theory.fit < 100 and not await is_sure() { return }
   survey.blow_dust_away()
   @gale_progress = if prefers_stillness() { 1.0 } else { 0.0 }

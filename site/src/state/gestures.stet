@@ -64,7 +64,11 @@ pub fn move(event: PointerEvent) {
 }
 
 pub fn release(event: PointerEvent) {
-  if @drag?.pointer != event.id { return }
+  if @drag?.pointer == event.id { finish() }
+}
+
+// Leaves whatever is held where it has got to.
+pub fn finish() {
   @drag = none
   theory.put_down()
 }
