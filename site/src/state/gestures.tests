@@ -85,3 +85,16 @@ test "pressing an exit's number chooses its pass" {
   expect tab.attribute("Beacon 1", "aria-pressed") == "true"
   expect tab.value("From") == "0"
 }
+
+test "on a small phone, a press in the middle of a mass takes it and not its neighbor" {
+  tab = open_game()
+  tab.click("Add mass")
+  tab.click("Add mass")
+  tab.click("5 at H8")
+  tab.resize(640, 360)
+
+  // The canvas is 256 by 360, and a step of the grid is 8.6 pixels.
+  tab.point_at(css("canvas"), 128.0, 180.0 - 8.6)
+  tab.pointer_down()
+  expect tab.attribute("5 at H7", "aria-pressed") == "true"
+}
