@@ -18,3 +18,16 @@ test "no number covers another, even if every beacon is lost from one spot on a 
     expect placed.count(it => it.at.distance_to(badge.at) < 19.0 * 0.7) == 1
   }
 }
+
+test "a press near a mass's middle takes it, on any screen and whatever else is there" (
+  trials: Layout,
+  aim: Launch,
+) {
+  pixel = each(0.3, 0.65, 1.2, 2.3)
+  for site, _ in trials.masses {
+    for bearing in 0..360 by 45 {
+      point = site.point() + toward(F64(bearing)) * 1.9
+      expect target_at(point, pixel, aim, trials, []) == :trial(site)
+    }
+  }
+}
