@@ -30,12 +30,9 @@ pub fn target_at(
 ) -> Target {
   var spots: List<(Vector, Target)> = [(arrow_tip(aim), :arrow), (aim.start(), :launcher)]
   if trials is some(movable) {
-    for site, mass in movable.masses {
-      // A mass is drawn over the arrow, so a press on its disc is meant for it.
-      body = Body { at: site.point(), mass }
-      if body.at.distance_to(point) <= trial_radius(body, pixel) { return :trial(site) }
-      spots.push((body.at, :trial(site)))
-    }
+    // A mass is drawn over the arrow, so a press on its disc is meant for it.
+    if trial_under(point, pixel, movable) is some(site) { return :trial(site) }
+    for site, _ in movable.masses { spots.push((site.point(), :trial(site))) }
   }
 
   for badge in badges(passes, pixel) { spots.push((badge.at, :badge(badge.pass.number))) }
@@ -44,6 +41,15 @@ pub fn target_at(
   if spots.min_by(spot => spot.0.distance_to(point)) is some(nearest) { return nearest.1 }
   if (point.length() - cloud_radius).abs() <= rim_band { return :rim }
   if point.length() < cloud_radius and trials is not none { :dust } else { :space }
+}
+
+// On a small screen the discs overlap, and the nearest is the one that's meant.
+fn trial_under(point: Vector, pixel: F64, trials: Layout) -> Site? {
+  pressed = trials.masses.filter((site, mass) => {
+    site.point().distance_to(point) <= trial_radius(Body { at: site.point(), mass }, pixel)
+  })
+
+  pressed.keys().min_by(site => site.point().distance_to(point))
 }
 
 pub fn moved_to(aim: Launch, point: Vector) -> Launch {
