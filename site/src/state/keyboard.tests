@@ -54,3 +54,12 @@ test "holding S while the launcher moves sends just one beacon" {
   tab.key_repeat("s")
   expect tab.is_visible("7 beacons left")
 }
+
+test "after a move is undone, the arrow keys still move the same mass" {
+  tab = open_game()
+  place(tab, 0.0, 0.0, 1)
+  place(tab, 40.0, 40.0, 9)
+  tab.click("1 at H8")
+  for key in ["left", "ctrl+z", "right"] { tab.press(key) }
+  expect trials_of(tab) == ["1 at I8", "9 at L12"]
+}
