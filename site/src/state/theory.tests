@@ -1,4 +1,4 @@
-import test_tabs { css, wait }
+import test_tabs { BrowserTab, css, wait }
 import ../helpers { blue, color_at, open_game, place, press_at, red, send, trials_of }
 
 with test_tabs
@@ -83,4 +83,26 @@ test "every one of six masses counts toward the predictions, and the right five 
   expect tab.texts(css("td .predicted :last-child")) == tab.texts(css("td .seen"))
   place(tab, -20.0, 70.0, 1)
   expect not tab.is_visible("100% fit")
+}
+
+fn panel_of(tab: BrowserTab) -> (List<Text>, List<Text>) {
+  (trials_of(tab), tab.texts(css(".trial[aria-pressed=true]")))
+}
+
+test "undo and redo bring back the masses and which was chosen, after any kind of change" {
+  set_time_limit(120s)
+  tab = open_game()
+  for _ in 0..3 { tab.click("Add mass") }
+  for key in ["left", "7", "delete", "a"] {
+    tab.click("5 at H8")
+    before = panel_of(tab)
+    tab.press(key)
+    after = panel_of(tab)
+    expect after != before
+    tab.click("Undo")
+    expect panel_of(tab) == before
+    tab.click("Redo")
+    expect panel_of(tab) == after
+    tab.click("Undo")
+  }
 }
