@@ -11,8 +11,11 @@ import ./survey
 
 const usual_mass = 5
 
+// What an undo brings back.
+data Step { trials: Layout, chosen: Site? }
+
 var last_hold: Hold? = none
-var history = undo.History<Layout>.new()
+var history = undo.History<Step>.new()
 var last_chosen: Site? = none
 
 pub live trials: Layout = survey.current.trials
@@ -21,7 +24,7 @@ pub live can_add = not @is_locked and @trials.masses.size < most_trials
 pub live can_undo = not @is_locked and @history.can_undo()
 pub live can_redo = not @is_locked and @history.can_redo()
 
-// If the chosen mass is removed or undone, the choice falls to another.
+// If the chosen mass is removed, the choice falls to another.
 pub live chosen: Site? = if @is_locked {
   none
 } else if @last_chosen is some(site) and @trials.masses.has(site) {
@@ -29,6 +32,8 @@ pub live chosen: Site? = if @is_locked {
 } else {
   @trials.masses.keys().last()
 }
+
+live step = Step { trials: @trials, chosen: @chosen }
 
 // A carried mass stays in the layout until it's put down. The hold lapses if a key removes it.
 live hold: Hold? = if @last_hold?.from == @chosen { @last_hold } else { none }
@@ -58,7 +63,7 @@ fn place_chosen() -> Body? {
 
 fn arrange(next: Layout) {
   if @is_locked or next == @trials { return }
-  @history.record(@trials)
+  @history.record(@step)
   survey.arrange(next)
 }
 
@@ -116,13 +121,18 @@ fn move_chosen(to: Site) {
 }
 
 pub fn step_back() {
-  var earlier = copy @trials
-  if @can_undo and @history.undo(edit earlier) { survey.arrange(earlier) }
+  var earlier = copy @step
+  if @can_undo and @history.undo(edit earlier) { restore(earlier) }
 }
 
 pub fn step_forward() {
-  var later = copy @trials
-  if @can_redo and @history.redo(edit later) { survey.arrange(later) }
+  var later = copy @step
+  if @can_redo and @history.redo(edit later) { restore(later) }
+}
+
+fn restore(wanted: Step) {
+  survey.arrange(wanted.trials)
+  @last_chosen = wanted.chosen
 }
 
 pub fn forget_history() { @history.clear() }
