@@ -12,6 +12,7 @@ limits site
   only site/src/state/survey, site/src/rules/notebook may use site/src/rules/game.Game.blow_dust_away
   only site/src/state/survey, site/src/rules/notebook may use site/src/rules/game.Game.send
   only site/src/state/session may use site/src/rules/notebook.Notebook.replay
+  only site/src/state/session may use site/src/state/survey.open
   only site/src/state/finale may use site/src/state/survey.blow_dust_away
 
   // These would tell of a beacon early, if they were given another day than today.
