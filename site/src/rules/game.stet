@@ -186,6 +186,16 @@ pub proof fn news_comes_on_its_day(game: Game, voyages: [Voyage]) {
   }
 }
 
+// The page replaces its voyages with the unfinished ones on each frame, which mustn't end a wait.
+pub proof fn no_wait_is_cut_short(game: Game, voyages: [Voyage]) {
+  require game.has_sent(voyages)
+  claim every voyage in voyages {
+    if is_early(game, voyage) {
+      any kept in game.unfinished(voyages) { identical(kept, voyage) }
+    }
+  }
+}
+
 // Take two surveys with any planets at all, where the player did the same and has heard the same so
 // far. Nothing that the page can ask of a survey tells them apart.
 pub proof fn only_the_news_depends_on_the_planets(

@@ -50,6 +50,11 @@ pub fn Layout.bodies(self) -> List<Body> {
     any body in result { identical(body, Body { at: site.point(), mass }) }
   }
 
+  // Nor does anything else pull on a beacon.
+  claim every body in result {
+    any site, mass in @masses { identical(body, Body { at: site.point(), mass }) }
+  }
+
   prove every site, _ in @masses { all_sites.has(site) } by { every_site_is_listed(site) }
   @bodies_at(all_sites)
 }
