@@ -14,6 +14,23 @@ about six minutes on four cores.
 
     stet build slow/every_cloud.stet && tmp/every_cloud
 
+## Questions for the owner
+
+1. **Should the advice wait for a slow pass before it says "Blow the dust away"?** It says that once
+   every pass matches and there are two exits for each trial mass, even if all were fast. In a trial
+   of 500 First light clouds, two random fast passes left a nearby wrong guess at 100% in 44% of
+   them, and two at any speed in 19%. Tighter tolerances would help too.
+2. **Should a guess with an impossible number of masses be questioned?** At a 100% fit the button
+   turns green and ends the survey with no question. One grazing pass can give that with no masses
+   placed at all, though the advice then says how many planets there are.
+3. **Should a cloud count as solved once its planets have been seen?** A player can blow the dust
+   away, leave, come back by the cloud's link and earn three stars. Stopping that means saving a
+   list of revealed clouds.
+4. **Should the wait for a beacon be saved?** A reload or another tab shows the outcome up to five
+   seconds early. It tells the player nothing more than waiting would.
+5. **Should leaving a cloud ask first if there are trial masses but no beacons?** Now it doesn't,
+   and the masses are gone.
+
 ## How to play
 
 1. Drag the launcher round the rim, drag its arrow for the angle and speed, and send a beacon. After
@@ -32,8 +49,8 @@ gives them the right values, and shows their answers, is only tested.
 
 - Sending a beacon, changing the trial masses and blowing the dust away all leave the planets as
   they were. (That masses are whole numbers from 1 to 9 is part of their type.)
-- Each outcome that a survey reports is what those planets do to that beacon, and every planet is
-  handed to the physics.
+- Each outcome that a survey reports is what those planets do to that beacon. The physics is handed
+  every planet and nothing else. That each is handed over just once is only tested.
 - A survey gives away nothing but the news so far. If two surveys of one level have had the same
   launches and the same news, and still have their dust, they give the same readings, waits and
   refusals, whatever their planets are. A new way to ask a survey something has to be added to that
@@ -53,14 +70,16 @@ gives them the right values, and shows their answers, is only tested.
 - Three stars go to the exactly right guess, and to no other. Any other guess gets two just when it
   has one mass for each planet, within a step of it, and otherwise one just when it's that near any
   planet. The count of strays is only tested.
-- The overall fit is 100% just when there's a pass and every pass scores 100. How one pass is scored
-  is only tested, unless the real beacon or the predicted one was lost.
+- The overall fit is 100% just when there's a pass and every pass scores 100. A beacon that's still
+  inside doesn't count. How one pass is scored is only tested, unless the real beacon or the
+  predicted one was lost.
 - Moving a trial mass to another site never loses or copies one, or changes any other.
 
 **Refused by the compiler.** Private fields and the `only` lines in package.stet stop the views and
 the painting from making a cloud out of its id, peeking through a spare survey, reading an outcome
 early, or flying a beacon past a list of bodies of their own. They don't stop the modules that those
-lines list from passing a secret on, so read a change to one of those with that in mind.
+lines list from passing a secret on, or other code from forging a save, so read a change with that
+in mind.
 
 **Checked on every cloud.** Removing any one planet has to visibly change at least 4 of 24 different
 sample passes, by moving the exit about three degrees round the rim or changing whether the beacon
@@ -76,10 +95,11 @@ comes out. It's proved that no cloud can be made without passing that check.
 - What's shown doesn't give the planets away. Two different clouds read alike until their news
   differs, and in one cloud the pixels over each planet and along a true path are bare, opaque dust.
 - The log's figures, the main marks on the canvas, the hints, the advice and the verdict's wording.
+- The guess that's judged is the one on show, since a mass in hand is put down first.
 - Dragging, interrupted gestures, keys, undo, saving, two tabs, links and small screens.
 
 Nothing promises that only one layout fits a given set of passes. With few beacons, a wrong guess
-can reach 100%.
+can reach 100%, as the first question above says.
 
 ## Choices where the brief was silent
 
@@ -94,11 +114,16 @@ can reach 100%.
   for any planet.
 - Revealed planets are drawn larger than life, so a near miss can seem to graze one.
 - All of a browser's tabs share one survey. The wait for a beacon isn't saved, so a reload or a
-  change from another tab ends it, and the other tabs show its outcome at once.
+  change from another tab ends it, and the other tabs show its outcome at once. Such a change also
+  clears Undo, and puts the aim back to the last beacon's.
+- A tab that has missed another's changes catches up when it's shown. If a move comes before that,
+  the move is dropped and the other tab's work is kept. If another tab opens a different cloud, any
+  question about the old one is withdrawn.
+- Undo and Redo also bring back which mass was chosen.
 
 ## The code
 
-In site/src, rules/ has the pure rules and all the claims, state/ has the vars and handlers, views/
+In site/src, rules/ has the pure rules and all the proofs, state/ has the vars and handlers, views/
 has the markup, and paint/ draws the canvas.
 
 It uses Stet's look, data_table, dialog, toasts, tooltips, shortcuts, icons, undo and perlin. It
