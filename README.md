@@ -23,13 +23,6 @@ about six minutes on four cores.
 2. **Should a guess with an impossible number of masses be questioned?** At a 100% fit the button
    turns green and ends the survey with no question. One grazing pass can give that with no masses
    placed at all, though the advice then says how many planets there are.
-3. **Should a cloud count as solved once its planets have been seen?** A player can blow the dust
-   away, leave, come back by the cloud's link and earn three stars. Stopping that means saving a
-   list of revealed clouds.
-4. **Should the wait for a beacon be saved?** A reload or another tab shows the outcome up to five
-   seconds early. It tells the player nothing more than waiting would.
-5. **Should leaving a cloud ask first if there are trial masses but no beacons?** Now it doesn't,
-   and the masses are gone.
 
 ## How to play
 
@@ -113,13 +106,16 @@ can reach 100%, as the first question above says.
 - Two stars need a trial mass within a step of every planet, and none left over. One star needs that
   for any planet.
 - Revealed planets are drawn larger than life, so a near miss can seem to graze one.
-- All of a browser's tabs share one survey. The wait for a beacon isn't saved, so a reload or a
-  change from another tab ends it, and the other tabs show its outcome at once. Such a change also
-  clears Undo, and puts the aim back to the last beacon's.
+- The wait for a beacon isn't saved, so a reload or a change from another tab ends it, and the other
+  tabs show its outcome at once. That tells the player nothing more than waiting would.
+- All of a browser's tabs share one survey. A change from another tab clears Undo, and puts the aim
+  back to the last beacon's.
 - A tab that has missed another's changes catches up when it's shown. If a move comes before that,
   the move is dropped and the other tab's work is kept. If another tab opens a different cloud, any
   question about the old one is withdrawn.
 - Undo and Redo also bring back which mass was chosen.
+- A cloud whose planets have been seen may be played again by its link, and counts if it's solved.
+- Leaving a cloud asks first only if a beacon has been sent, so trial masses alone go unasked.
 
 ## The code
 
