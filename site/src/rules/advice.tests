@@ -60,3 +60,16 @@ test "a player with no beacons left isn't told to send another" {
   place(tab, -50.0, 20.0, 6)
   expect advice_in(tab) == "Every pass matches. Blow the dust away when you're ready."
 }
+
+test "a wrong guess that two fast passes can't tell from the planet isn't called ready" {
+  tab = open_game(address: "/?cloud=spark-4")
+  send(tab, 94, 33, 18)
+  send(tab, 351, -22, 19)
+  wait(2s)
+
+  // This is K13, and the planet is 7 at L13.
+  place(tab, 30.0, 50.0, 8)
+  expect tab.is_visible("100% fit")
+  expect advice_in(tab)
+    == "Every pass matches, but so would a guess close to yours. Test it with a slow beacon from another side."
+}
