@@ -1,0 +1,88 @@
+// The strip is compared with a plain model, which is given only what a player has done and seen.
+import json
+import random { Rng }
+import test_tabs { BrowserTab, css }
+import ../helpers { open_game }
+import ../rules/cloud { Cloud, CloudId, Level }
+import ../rules/evidence { fit }
+import ../rules/game { beacon_supply }
+import ../rules/layout { Layout, all_sites }
+import ../rules/notebook { Notebook, Trial }
+import ../rules/physics { Launch, Outcome }
+
+with test_tabs
+
+data Heard { launch: Launch, outcome: Outcome }
+
+// Every pass matches the guess, which has as many masses as the level has planets.
+data Case { id: CloudId, heard: List<Heard>, guess: Layout }
+
+fn rivals_of(guess: Layout, heard: [Heard]) -> List<Layout> {
+  var close = List<Layout>()
+  for from, _ in guess.masses {
+    for to in all_sites {
+      is_beside = (to.x - from.x).abs() <= 1 and (to.y - from.y).abs() <= 1
+      if to == from or (is_beside and not guess.masses.has(to)) {
+        for mass in 1..=9 { close.push(guess.without(from).with_mass(to, mass)) }
+      }
+    }
+  }
+
+  close.filter(other => {
+    other != guess and heard.all(it => fit(it.outcome, other.fly(it.launch).outcome) == 100)
+  })
+}
+
+const ready = "Every pass matches. Blow the dust away when you're ready."
+const lucky = "Every pass matches, but that may be luck."
+const rivaled = "Every pass matches, but so would a guess close to yours."
+const test_it = " Test it with a slow beacon from another side."
+
+fn advice_for(level: Level, guess: Layout, heard: [Heard]) -> Text {
+  has_beacons = heard.size < beacon_supply(level)
+  if not rivals_of(guess, heard).is_empty() {
+    return if has_beacons { rivaled + test_it } else { rivaled }
+  }
+
+  exits = heard.count(it => it.outcome is not :lost)
+  if has_beacons and exits < 2 * guess.masses.size { lucky + test_it } else { ready }
+}
+
+// Each drawn survey is tried with the right guess, and with a wrong one that fits if there is one.
+fn draw_cases(edit rng: Rng, level: Level) -> List<Case> {
+  id = CloudId { level, number: rng.between(1, 99_999) }
+  planets = Cloud(id).planets
+  count = rng.between(1, 2 * planets.masses.size + 1)
+  slowest = if rng.chance(0.5) { 16 } else { 4 }
+  var heard = List<Heard>()
+  for bearing in rng.sample(List.filled_by(360, it => it), count) {
+    launch = Launch { bearing, angle: rng.between(-70, 70), speed: rng.between(slowest, 20) }
+    heard.push(Heard { launch, outcome: planets.fly(launch).outcome })
+  }
+
+  ([planets] + rng.sample(rivals_of(planets, heard), 1)).map(guess => Case { id, heard, guess })
+}
+
+fn load(tab: BrowserTab, case: Case) {
+  launches = case.heard.map(it => it.launch)
+  trials = case.guess.masses.map((site, mass) => Trial { site, mass })
+  tab.store(:local, "survey", json.encode(Notebook { id: case.id, launches, trials }))
+}
+
+test "a matching guess is called ready just when the model says so, on any level" {
+  set_time_limit(240s)
+  tab = open_game()
+  var rng = random.new(11), given = Set<Text>()
+  for level in Level.all {
+    for _ in 0..6 {
+      for case in draw_cases(edit rng, level) {
+        load(tab, case)
+        advice = advice_for(level, case.guess, case.heard)
+        expect tab.texts(css(".coach p")) == [advice]
+        given.add(advice)
+      }
+    }
+  }
+
+  expect given == Set.of([ready, lucky + test_it, rivaled + test_it])
+}
