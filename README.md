@@ -16,11 +16,7 @@ about six minutes on four cores.
 
 ## Questions for the owner
 
-1. **Should the advice wait for a slow pass before it says "Blow the dust away"?** It says that once
-   every pass matches and there are two exits for each trial mass, even if all were fast. In a trial
-   of 500 First light clouds, two random fast passes left a nearby wrong guess at 100% in 44% of
-   them, and two at any speed in 19%. Tighter tolerances would help too.
-2. **Should a guess with an impossible number of masses be questioned?** At a 100% fit the button
+1. **Should a guess with an impossible number of masses be questioned?** At a 100% fit the button
    turns green and ends the survey with no question. One grazing pass can give that with no masses
    placed at all, though the advice then says how many planets there are.
 
@@ -34,6 +30,22 @@ about six minutes on four cores.
 
 There are four levels, with one to five planets. The **?** button has the rest, including the keys.
 Your survey is saved in the browser, and the link button gives a friend the same cloud.
+
+## When a guess is ready
+
+A *rival* is a guess that differs from yours in just one trial mass, and also matches every pass
+heard of so far. That mass may have any weight from 1 to 9, on its own site or on a free one a step
+away, diagonals included. The advice says when there's a rival, and never where.
+
+A guess is *ready*, and the advice says to blow the dust away, when:
+
+- every pass that has been heard of matches, and the chosen pass is one of those;
+- the number of masses suits the level;
+- there are two exits for each mass, or no beacons are left;
+- and it has no rival.
+
+**A ready guess can still be wrong.** A guess that's further off can still fit, such as one with a
+mass two steps away or with two masses changed, and nothing looks for those.
 
 ## The rules that it keeps
 
@@ -66,6 +78,8 @@ gives them the right values, and shows their answers, is only tested.
 - The overall fit is 100% just when there's a pass and every pass scores 100. A beacon that's still
   inside doesn't count. How one pass is scored is only tested, unless the real beacon or the
   predicted one was lost.
+- The search for a rival finds one just when there is one, and a guess is ready only once a search
+  has found none. That the page searches the guess that's on show is only tested.
 - Moving a trial mass to another site never loses or copies one, or changes any other.
 
 **Refused by the compiler.** Private fields and the `only` lines in package.stet stop the views and
@@ -88,11 +102,9 @@ comes out. It's proved that no cloud can be made without passing that check.
 - What's shown doesn't give the planets away. Two different clouds read alike until their news
   differs, and in one cloud the pixels over each planet and along a true path are bare, opaque dust.
 - The log's figures, the main marks on the canvas, the hints, the advice and the verdict's wording.
+  The advice on a matching guess is compared with a plain model, on drawn surveys of every level.
 - The guess that's judged is the one on show, since a mass in hand is put down first.
 - Dragging, interrupted gestures, keys, undo, saving, two tabs, links and small screens.
-
-Nothing promises that only one layout fits a given set of passes. With few beacons, a wrong guess
-can reach 100%, as the first question above says.
 
 ## Choices where the brief was silent
 
@@ -103,6 +115,8 @@ can reach 100%, as the first question above says.
 - There's room for six trial masses. A save that has more opens with its first six.
 - An exit includes its direction. A pass matches within 1% of the cloud's radius, 1°, 0.1 km/s and
   0.1 days, or if both the real beacon and the predicted one are lost.
+- The search for a rival waits until a carried mass is put down. Until then the guess isn't ready,
+  and advice that would have said so asks for the mass to be put down.
 - Two stars need a trial mass within a step of every planet, and none left over. One star needs that
   for any planet.
 - Revealed planets are drawn larger than life, so a near miss can seem to graze one.

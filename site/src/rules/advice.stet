@@ -4,13 +4,18 @@ import ./evidence { overall_fit }
 import ./hint { hint_from }
 import ./reading { Comparison, bend }
 
+// `has_rival` is none if there has been no search, as while a mass is being carried.
 pub data Progress {
   level: Level,
   passes: List<Comparison>,
   chosen: Int?,
   trial_count: Int,
   beacons_left: Int,
+  has_rival: Bool?,
 }
+
+// How far a guess has got. Each of these has passed the checks before it.
+type Standing = unmatched | miscounted | rivaled | lucky | unsearched | ready
 
 // Fewer exits than this for each trial mass can match by luck.
 const exits_per_mass = 2
@@ -20,29 +25,41 @@ pub fn planet_count(level: Level) -> Text {
   level.most.with_noun("planet", "planets")
 }
 
-pub fn Progress.advice(self) -> Text {
-  chosen = @passes.first_where(it => it.pass.number == @chosen)
-    else return "This cloud hides {planet_count(@level)}. Drag the white launcher or its arrow, and send a beacon through."
+fn Progress.standing(self) -> Standing {
+  // A guess isn't ready until it's known to have no rival.
+  claim if result is :ready { @has_rival == false }
 
-  if chosen.fit() == 100 and overall_fit(@passes.filter_map(it => it.fit())) == 100 {
-    return @advice_on_match()
+  is_match = @chosen_pass()?.fit() == 100 and overall_fit(@passes.filter_map(it => it.fit())) == 100
+  if not is_match { return :unmatched }
+  if not (@level.fewest <= @trial_count <= @level.most) { return :miscounted }
+  if @has_rival == true { return :rivaled }
+  exits = @passes.count(it => it.pass.seen is some(:emerged(_)))
+  if exits < exits_per_mass * @trial_count and @beacons_left > 0 { return :lucky }
+  if @has_rival is none { :unsearched } else { :ready }
+}
+
+fn Progress.chosen_pass(self) -> read Comparison? {
+  @passes.first_where(it => it.pass.number == @chosen)
+}
+
+pub fn Progress.advice(self) -> Text {
+  test_it = if @beacons_left > 0 { " Test it with a slow beacon from another side." } else { "" }
+  match @standing() {
+    :unmatched => @advice_before_match()
+    :miscounted => "Every pass matches so far, but this cloud hides {planet_count(@level)}."
+    :rivaled => "Every pass matches, but so would a guess close to yours.{test_it}"
+    :lucky => "Every pass matches, but that may be luck.{test_it}"
+    :unsearched => "Every pass matches. Put the mass down to check your guess."
+    :ready => "Every pass matches. Blow the dust away when you're ready."
   }
+}
+
+fn Progress.advice_before_match(self) -> Text {
+  chosen = @chosen_pass()
+    else return "This cloud hides {planet_count(@level)}. Drag the white launcher or its arrow, and send a beacon through."
 
   is_time_to_guess = @trial_count == 0 and chosen.pass.seen is not none
   report(chosen) + (if is_time_to_guess { " Press the dust to place a trial mass." } else { "" })
-}
-
-fn Progress.advice_on_match(self) -> Text {
-  if not (@level.fewest <= @trial_count <= @level.most) {
-    return "Every pass matches so far, but this cloud hides {planet_count(@level)}."
-  }
-
-  exits = @passes.count(it => it.pass.seen is some(:emerged(_)))
-  if exits < exits_per_mass * @trial_count and @beacons_left > 0 {
-    return "Every pass matches, but that may be luck. Test it with a slow beacon from another side."
-  }
-
-  "Every pass matches. Blow the dust away when you're ready."
 }
 
 fn report(comparison: Comparison) -> Text {

@@ -1,5 +1,5 @@
 import test_tabs { BrowserTab, css, wait }
-import ../helpers { color_at, open_game, place, send }
+import ../helpers { color_at, open_game, place, point_at, press_at, send }
 
 with test_tabs
 
@@ -58,6 +58,15 @@ test "a player with no beacons left isn't told to send another" {
   for speed in 13..=20 { send(tab, 270, 22, speed) }
   wait(6s)
   place(tab, -50.0, 20.0, 6)
+  expect advice_in(tab) == "Every pass matches, but so would a guess close to yours."
+}
+
+test "a player with no beacons left needs no second exit, if their guess has no rival" {
+  tab = open_game()
+  for speed in 14..=20 { send(tab, 270, 22, speed) }
+  send(tab, 270, 0, 16)
+  wait(6s)
+  place(tab, -50.0, 20.0, 6)
   expect advice_in(tab) == "Every pass matches. Blow the dust away when you're ready."
 }
 
@@ -72,4 +81,36 @@ test "a wrong guess that two fast passes can't tell from the planet isn't called
   expect tab.is_visible("100% fit")
   expect advice_in(tab)
     == "Every pass matches, but so would a guess close to yours. Test it with a slow beacon from another side."
+}
+
+test "a beacon that's still inside rules out no rival" {
+  tab = open_game(address: "/?cloud=spark-4")
+  send(tab, 94, 33, 18)
+  send(tab, 351, -22, 19)
+  wait(2s)
+  place(tab, 40.0, 50.0, 7)
+  send(tab, 90, -20, 6)
+  expect advice_in(tab) == "Beacon 3 is somewhere in the dust…"
+  tab.click("Beacon 1")
+  expect advice_in(tab).starts_with("Every pass matches, but so would a guess close to yours.")
+  wait(6s)
+  expect advice_in(tab) == "Every pass matches. Blow the dust away when you're ready."
+}
+
+test "a mass that's carried to a match is checked for rivals once it's put down" {
+  tab = open_game(address: "/?cloud=spark-4")
+  send(tab, 94, 33, 18)
+  send(tab, 351, -22, 19)
+  wait(2s)
+  place(tab, 0.0, 0.0, 8)
+  press_at(tab, 0.0, 0.0)
+  point_at(tab, 30.0, 50.0)
+  expect advice_in(tab) == "Every pass matches. Put the mass down to check your guess."
+  tab.pointer_up()
+  advice = advice_in(tab)
+  expect advice.starts_with("Every pass matches, but so would a guess close to yours.")
+
+  // Taking hold of it again changes nothing until it's moved.
+  tab.pointer_down()
+  expect advice_in(tab) == advice
 }

@@ -1,18 +1,10 @@
 // The strip under the cloud.
 import icons { Icon }
-import ../rules/advice { Progress }
+import ../state/coach
 import ../state/finale
 import ../state/session
 import ../state/survey
 import ../state/theory
-
-live progress = Progress {
-  level: survey.current.id().level,
-  passes: theory.comparisons,
-  chosen: survey.chosen_pass,
-  trial_count: theory.bodies.size,
-  beacons_left: survey.current.beacons_left(),
-}
 
 pub view CoachBar() {
   <div class="coach" class.solved={theory.fit == 100}>
@@ -34,7 +26,7 @@ pub view CoachBar() {
         "Next cloud: {session.next_level.title}"
       </button>
     } else {
-      <p role="status">{@progress.advice()}</p>
+      <p role="status">{coach.progress.advice()}</p>
       <button class="gale" on.click={finale.blow_dust_away()}>
         <Icon name={icons.wind}/>"Blow the dust away"
       </button>

@@ -1,0 +1,18 @@
+// How the player is getting on, going only by what they've done and seen.
+import ../rules/advice { Progress }
+import ../rules/rival
+import ./survey
+import ./theory
+
+// The search is too slow to follow a drag, so it's about the masses where they were last put down.
+live has_rival = rival.has_rival(theory.trials, survey.readings)
+live is_worth_searching = theory.fit == 100 and theory.bodies == theory.trials.bodies()
+
+pub live progress = Progress {
+  level: survey.current.id().level,
+  passes: theory.comparisons,
+  chosen: survey.chosen_pass,
+  trial_count: theory.bodies.size,
+  beacons_left: survey.current.beacons_left(),
+  has_rival: if @is_worth_searching { @has_rival } else { none },
+}
