@@ -99,3 +99,14 @@ test "a mass in hand is put down before the guess is questioned or judged" {
   tab.finger_up()
   expect tab.texts(css(".verdict li")) == [line]
 }
+
+test "one grazing pass and no masses fit at 100%, but don't end the survey unasked" {
+  tab = open_game()
+  send(tab, 90, 70, 20)
+  wait(2s)
+  expect tab.is_visible("100% fit")
+  expect tab.is_visible("Every pass matches so far, but this cloud hides 1 planet.")
+  tab.click("Blow the dust away")
+  expect tab.count(css(".verdict")) == 0
+  expect tab.is_visible("Other guesses may fit this evidence too, and yours will be final.")
+}
