@@ -1,6 +1,7 @@
 import widgets/dialog
 import widgets/toasts
 import widgets/tooltips
+import ./rules/advice { Progress }
 import ./state/finale
 import ./state/keyboard
 import ./state/survey
@@ -11,6 +12,11 @@ import ./views/pass_log { PassLog }
 import ./views/sky { Sky }
 import ./views/trial_panel { TrialPanel }
 import ./views/verdict_panel { VerdictPanel }
+
+// No guess is made final unless it's ready, or the player has been asked and has said yes.
+claim before survey.blow_dust_away() {
+  Progress.is_ready returned true or dialog.confirm returned true
+}
 
 view Page() {
   <main class="observatory dark" on.keydown={keyboard.press(event)}>

@@ -25,10 +25,20 @@ pub fn planet_count(level: Level) -> Text {
   level.most.with_noun("planet", "planets")
 }
 
-fn Progress.standing(self) -> Standing {
-  // A guess isn't ready until it's known to have no rival.
-  claim if result is :ready { @has_rival == false }
+pub fn Progress.is_ready(self) -> Bool {
+  spec is_match =
+    (every it in @passes { it.fit() is none or it.fit() == 100 }) and @chosen_pass()?.fit() == 100
+  spec exits = @passes.count(it => it.pass.seen is some(:emerged(_)))
+  claim result
+    == (is_match
+      and @level.fewest <= @trial_count <= @level.most
+      and (exits >= 2 * @trial_count or @beacons_left <= 0)
+      and @has_rival == false)
 
+  @standing() is :ready
+}
+
+fn Progress.standing(self) -> Standing {
   is_match = @chosen_pass()?.fit() == 100 and overall_fit(@passes.filter_map(it => it.fit())) == 100
   if not is_match { return :unmatched }
   if not (@level.fewest <= @trial_count <= @level.most) { return :miscounted }
@@ -43,6 +53,8 @@ fn Progress.chosen_pass(self) -> read Comparison? {
 }
 
 pub fn Progress.advice(self) -> Text {
+  claim (result == "Every pass matches. Blow the dust away when you're ready.") == @is_ready()
+
   test_it = if @beacons_left > 0 { " Test it with a slow beacon from another side." } else { "" }
   match @standing() {
     :unmatched => @advice_before_match()

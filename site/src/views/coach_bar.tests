@@ -37,6 +37,7 @@ const ready = "Every pass matches. Blow the dust away when you're ready."
 const lucky = "Every pass matches, but that may be luck."
 const rivaled = "Every pass matches, but so would a guess close to yours."
 const test_it = " Test it with a slow beacon from another side."
+const question = "Blow the dust away now? Other guesses may fit this evidence too, and yours will be final. Keep looking Blow it away"
 
 fn advice_for(level: Level, guess: Layout, heard: [Heard]) -> Text {
   has_beacons = heard.size < beacon_supply(level)
@@ -69,7 +70,20 @@ fn load(tab: BrowserTab, case: Case) {
   tab.store(:local, "survey", json.encode(Notebook { id: case.id, launches, trials }))
 }
 
-test "a matching guess is called ready just when the model says so, on any level" {
+// Presses the button. A ready guess is final at once, and any other is questioned.
+fn expect_strip(tab: BrowserTab, advice: Str) {
+  is_ready = advice == ready
+  expect tab.texts(css(".gauge b")) == ["100% fit"] and tab.texts(css(".coach p")) == [advice]
+  tab.click("Blow the dust away")
+  if not is_ready {
+    expect tab.texts(css("dialog")) == [question]
+    tab.click("Keep looking")
+  }
+
+  expect tab.is_visible(css(".verdict")) == is_ready
+}
+
+test "the advice, the button and its question follow the model, on any level" {
   set_time_limit(240s)
   tab = open_game()
   var rng = random.new(11), given = Set<Text>()
@@ -78,7 +92,7 @@ test "a matching guess is called ready just when the model says so, on any level
       for case in draw_cases(edit rng, level) {
         load(tab, case)
         advice = advice_for(level, case.guess, case.heard)
-        expect tab.texts(css(".coach p")) == [advice]
+        expect_strip(tab, advice)
         given.add(advice)
       }
     }
