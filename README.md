@@ -14,12 +14,6 @@ about six minutes on four cores.
 
     stet build slow/every_cloud.stet && tmp/every_cloud
 
-## Questions for the owner
-
-1. **Should a guess with an impossible number of masses be questioned?** At a 100% fit the button
-   turns green and ends the survey with no question. One grazing pass can give that with no masses
-   placed at all, though the advice then says how many planets there are.
-
 ## How to play
 
 1. Drag the launcher round the rim, drag its arrow for the angle and speed, and send a beacon. After
@@ -37,20 +31,22 @@ A *rival* is a guess that differs from yours in just one trial mass, and also ma
 heard of so far. That mass may have any weight from 1 to 9, on its own site or on a free one a step
 away, diagonals included. The advice says when there's a rival, and never where.
 
-A guess is *ready*, and the advice says to blow the dust away, when:
+A guess is *ready* when:
 
 - every pass that has been heard of matches, and the chosen pass is one of those;
 - the number of masses suits the level;
 - there are two exits for each mass, or no beacons are left;
 - and it has no rival.
 
+Only then does the advice say to blow the dust away, and the button turn green and skip its question.
+
 **A ready guess can still be wrong.** A guess that's further off can still fit, such as one with a
 mass two steps away or with two masses changed, and nothing looks for those.
 
 ## The rules that it keeps
 
-**Proved.** The proofs are about the functions in rules/, and about calls that return. That the page
-gives them the right values, and shows their answers, is only tested.
+**Proved.** All but one of the proofs are about the functions in rules/, and about calls that return.
+That the page gives them the right values, and shows their answers, is only tested.
 
 - Sending a beacon, changing the trial masses and blowing the dust away all leave the planets as
   they were. (That masses are whole numbers from 1 to 9 is part of their type.)
@@ -78,8 +74,11 @@ gives them the right values, and shows their answers, is only tested.
 - The overall fit is 100% just when there's a pass and every pass scores 100. A beacon that's still
   inside doesn't count. How one pass is scored is only tested, unless the real beacon or the
   predicted one was lost.
-- The search for a rival finds one just when there is one, and a guess is ready only once a search
-  has found none. That the page searches the guess that's on show is only tested.
+- The search for a rival finds one just when there is one. A guess is ready just when it meets the
+  conditions above, and the advice says so just then. That the page searches the guess that's on
+  show is only tested.
+- The page makes a guess final only once it has been found ready, or the player has said yes to a
+  question.
 - Moving a trial mass to another site never loses or copies one, or changes any other.
 
 **Refused by the compiler.** Private fields and the `only` lines in package.stet stop the views and
@@ -102,7 +101,8 @@ comes out. It's proved that no cloud can be made without passing that check.
 - What's shown doesn't give the planets away. Two different clouds read alike until their news
   differs, and in one cloud the pixels over each planet and along a true path are bare, opaque dust.
 - The log's figures, the main marks on the canvas, the hints, the advice and the verdict's wording.
-  The advice on a matching guess is compared with a plain model, on drawn surveys of every level.
+  For a matching guess, the advice, the button and its question are compared with a plain model, on
+  drawn surveys of every level.
 - The guess that's judged is the one on show, since a mass in hand is put down first.
 - Dragging, interrupted gestures, keys, undo, saving, two tabs, links and small screens.
 
@@ -133,8 +133,8 @@ comes out. It's proved that no cloud can be made without passing that check.
 
 ## The code
 
-In site/src, rules/ has the pure rules and all the proofs, state/ has the vars and handlers, views/
-has the markup, and paint/ draws the canvas.
+In site/src, rules/ has the pure rules and their proofs, state/ has the vars and handlers, views/
+has the markup, and paint/ draws the canvas. The one claim about the whole page is in app.stet.
 
 It uses Stet's look, data_table, dialog, toasts, tooltips, shortcuts, icons, undo and perlin. It
 leaves out zoomable, because a drag on the cloud already moves things and the whole rim has to stay

@@ -178,7 +178,7 @@ body, .observatory { background: var(--space) }
 .coach p { flex: 1; margin: 0; line-height: 1.35 }
 .coach.solved { --gauge: var(--matched) }
 .coach > button { flex: none; height: 2.6rem }
-.solved .gale { background: var(--matched); color: var(--space); box-shadow: 0 0 1.4rem #8dffb866 }
+.gale.ready { background: var(--matched); color: var(--space); box-shadow: 0 0 1.4rem #8dffb866 }
 .gauge { flex: none; display: grid; gap: 0.15rem; width: 7.5rem; color: var(--gauge) }
 .gauge small { color: var(--muted-foreground); white-space: nowrap }
 .gauge-track { height: 5px; border-radius: 3px; overflow: hidden; background: var(--rule) }

@@ -68,6 +68,7 @@ pub fn cloud_name(tab: BrowserTab) -> Text { tab.texts(css(".masthead p")).join(
 
 pub fn solve_first_cloud(tab: BrowserTab) {
   tab.click("Send beacon")
+  send(tab, 0, 10, 10)
   wait(2s)
   place(tab, -50.0, 20.0, 6)
   tab.double_click("Blow the dust away")

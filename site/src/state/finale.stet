@@ -1,6 +1,7 @@
 // Blowing the dust away, and what it leaves.
 import widgets/dialog
 import ../rules/verdict { Verdict, judge }
+import ./coach
 import ./gestures
 import ./survey
 import ./theory
@@ -18,7 +19,7 @@ pub action blow_dust_away() {
   restart if running
 
   gestures.finish()
-  if theory.fit < 100 and not await is_sure() { return }
+  if not coach.progress.is_ready() and not await is_sure() { return }
   survey.blow_dust_away()
   @gale_progress = if prefers_stillness() { 1.0 } else { 0.0 }
   start = await Window.next_frame()
@@ -35,9 +36,15 @@ pub fn call_off() {
 }
 
 fn is_sure() -> Bool {
+  detail = if theory.fit == 100 {
+    "Other guesses may fit this evidence too, and yours will be final."
+  } else {
+    "The evidence doesn't back your trial masses yet, and your guess will be final."
+  }
+
   await dialog.confirm(
     "Blow the dust away now?",
-    detail: "The evidence doesn't back your trial masses yet, and your guess will be final.",
+    detail: detail,
     accept: "Blow it away",
     decline: "Keep looking",
   )

@@ -32,6 +32,9 @@ test "a guess that doesn't fit is questioned, and is final once the dust has gon
   // The lost beacon matches, and the other misses by 4.56 units, which scores 72.
   expect tab.texts(css(".gauge")) == ["86% fit 1 of 2 matched"]
   tab.click("Blow the dust away")
+  expect tab.is_visible(
+    "The evidence doesn't back your trial masses yet, and your guess will be final."
+  )
   tab.click("Keep looking")
   expect tab.count(css(".verdict")) == 0
 
@@ -68,6 +71,7 @@ test "the true paths come from the planets, and not from a wrong guess" {
 
 test "a guess that shows a 100% fit in the middle of a drag is the one that's judged" {
   tab = open_game()
+  send(tab, 270, 0, 16)
   send(tab, 0, 10, 10)
   wait(2s)
   place(tab, 0.0, -30.0, 6)
@@ -87,6 +91,7 @@ test "a mass in hand is put down before the guess is questioned or judged" {
   )
 
   tab = open_game()
+  send(tab, 270, 0, 16)
   send(tab, 0, 10, 10)
   wait(2s)
   place(tab, -50.0, 20.0, 6)
@@ -108,5 +113,18 @@ test "one grazing pass and no masses fit at 100%, but don't end the survey unask
   expect tab.is_visible("Every pass matches so far, but this cloud hides 1 planet.")
   tab.click("Blow the dust away")
   expect tab.count(css(".verdict")) == 0
+  expect tab.is_visible("Other guesses may fit this evidence too, and yours will be final.")
+}
+
+test "a mass that's carried to a match with a rival is questioned" {
+  tab = open_game(address: "/?cloud=spark-4")
+  send(tab, 94, 33, 18)
+  send(tab, 351, -22, 19)
+  wait(2s)
+  place(tab, 0.0, 0.0, 8)
+  press_at(tab, 0.0, 0.0)
+  point_at(tab, 30.0, 50.0)
+  expect tab.is_visible("100% fit") and tab.count(css(".gale.ready")) == 0
+  tab.press_in("Blow the dust away", "enter")
   expect tab.is_visible("Other guesses may fit this evidence too, and yours will be final.")
 }

@@ -27,7 +27,11 @@ pub view CoachBar() {
       </button>
     } else {
       <p role="status">{coach.progress.advice()}</p>
-      <button class="gale" on.click={finale.blow_dust_away()}>
+      <button
+        class="gale"
+        class.ready={coach.progress.is_ready()}
+        on.click={finale.blow_dust_away()}
+      >
         <Icon name={icons.wind}/>"Blow the dust away"
       </button>
     }

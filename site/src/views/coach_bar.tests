@@ -1,8 +1,8 @@
 // The strip is compared with a plain model, which is given only what a player has done and seen.
 import json
 import random { Rng }
-import test_tabs { BrowserTab, css }
-import ../helpers { open_game }
+import test_tabs { BrowserTab, css, role, wait }
+import ../helpers { open_game, place, send }
 import ../rules/cloud { Cloud, CloudId, Level }
 import ../rules/evidence { fit }
 import ../rules/game { beacon_supply }
@@ -70,10 +70,11 @@ fn load(tab: BrowserTab, case: Case) {
   tab.store(:local, "survey", json.encode(Notebook { id: case.id, launches, trials }))
 }
 
-// Presses the button. A ready guess is final at once, and any other is questioned.
+// Presses the button. For a ready guess it's green and final at once, and for any other it asks.
 fn expect_strip(tab: BrowserTab, advice: Str) {
   is_ready = advice == ready
   expect tab.texts(css(".gauge b")) == ["100% fit"] and tab.texts(css(".coach p")) == [advice]
+  expect tab.is_visible(css(".gale.ready")) == is_ready
   tab.click("Blow the dust away")
   if not is_ready {
     expect tab.texts(css("dialog")) == [question]
@@ -99,4 +100,53 @@ test "the advice, the button and its question follow the model, on any level" {
   }
 
   expect given == Set.of([ready, lucky + test_it, rivaled + test_it])
+}
+
+test "two fast passes leave a wrong guess and the right one alike, until a slow pass is sent" {
+  tab = open_game(address: "/?cloud=spark-4")
+  send(tab, 94, 33, 18)
+  send(tab, 351, -22, 19)
+  wait(2s)
+  place(tab, 30.0, 50.0, 8)
+  expect_strip(tab, rivaled + test_it)
+
+  // This is the planet.
+  tab.click("Remove mass")
+  place(tab, 40.0, 50.0, 7)
+  expect_strip(tab, rivaled + test_it)
+  send(tab, 90, -20, 6)
+  wait(6s)
+  expect_strip(tab, ready)
+  expect tab.is_visible(role(:img, "3 of 3 stars"))
+}
+
+test "grazing passes make neither an empty guess nor a light one ready" {
+  tab = open_game()
+  send(tab, 90, 70, 20)
+  wait(2s)
+  expect_strip(tab, "Every pass matches so far, but this cloud hides 1 planet.")
+  send(tab, 60, 70, 20)
+  wait(2s)
+  place(tab, 0.0, 0.0, 1)
+  expect_strip(tab, rivaled + test_it)
+}
+
+test "a guess with no rival is questioned until it has two exits" {
+  tab = open_game()
+  send(tab, 270, 0, 16)
+  wait(2s)
+  place(tab, -50.0, 20.0, 6)
+  expect_strip(tab, lucky + test_it)
+  send(tab, 140, -30, 6)
+  expect_strip(tab, "Beacon 2 is somewhere in the dust…")
+  wait(4s)
+  expect_strip(tab, ready)
+}
+
+test "a guess with a rival is questioned even when there are no beacons left" {
+  tab = open_game()
+  for speed in 13..=20 { send(tab, 270, 22, speed) }
+  wait(6s)
+  place(tab, -50.0, 20.0, 6)
+  expect_strip(tab, rivaled)
 }
