@@ -98,3 +98,11 @@ test "on a small phone, a press in the middle of a mass takes it and not its nei
   tab.pointer_down()
   expect tab.attribute("5 at H7", "aria-pressed") == "true"
 }
+
+test "a double click on a level opens its cloud, and does nothing in it" {
+  tab = open_game()
+  tab.click("New cloud")
+  tab.double_click(css(".level", showing: "Nursery"))
+  expect tab.is_visible("18 beacons left") and trials_of(tab).is_empty()
+  expect tab.is_disabled("Undo") and tab.texts(css(".dial b")) == ["270°", "0°", "16 km/s"]
+}
