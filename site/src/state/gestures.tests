@@ -1,4 +1,4 @@
-import test_tabs { css, wait }
+import test_tabs { BrowserTab, css, wait }
 import ../helpers {
   blue, color_at, green, open_game, pixel_of, place, point_at, press_at, release_at, send,
   trials_of,
@@ -105,4 +105,55 @@ test "a double click on a level opens its cloud, and does nothing in it" {
   tab.double_click(css(".level", showing: "Nursery"))
   expect tab.is_visible("18 beacons left") and trials_of(tab).is_empty()
   expect tab.is_disabled("Undo") and tab.texts(css(".dial b")) == ["270°", "0°", "16 km/s"]
+}
+
+// Opens each dialog in turn, and returns one of its buttons.
+fn button_over_cloud(tab: BrowserTab) -> Text {
+  match each(0..4) {
+    0 => {
+      tab.click("New cloud")
+      css(".level", showing: each("First light", "Twins"))
+    }
+    1 => {
+      tab.click("Send beacon")
+      tab.click("New cloud")
+      tab.click(css(".level", showing: "Twins"))
+      "Stay"
+    }
+    2 => {
+      tab.click("Blow the dust away")
+      "Keep looking"
+    }
+    else => {
+      tab.click("How to play")
+      "Got it"
+    }
+  }
+}
+
+test "the rest of a double click or tap in any dialog never reaches the cloud, and a later press does" {
+  set_time_limit(240s)
+  tab = open_game()
+
+  // In a window this large, the cloud lies under every dialog's buttons.
+  tab.resize(1900, 1400)
+  button = button_over_cloud(tab)
+  (box, canvas) = (tab.bounding_box(button), tab.bounding_box(css("canvas")))
+  x = box.x + box.width / 2.0 - canvas.x
+  y = box.y + box.height / 2.0 - canvas.y
+  before = (trials_of(tab), tab.texts(css(".dial b")))
+  if each(false, true) {
+    tab.tap(button)
+    wait(200ms)
+    tab.finger_down(css("canvas"), x + 9.0, y - 9.0)
+    tab.finger_up()
+  } else {
+    tab.double_click(button)
+  }
+
+  expect tab.count(css("dialog")) == 0 and (trials_of(tab), tab.texts(css(".dial b"))) == before
+  wait(600ms)
+  tab.point_at(css("canvas"), x, y)
+  tab.pointer_down()
+  expect (trials_of(tab), tab.texts(css(".dial b"))) != before
 }
