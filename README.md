@@ -104,7 +104,7 @@ comes out. It's proved that no cloud can be made without passing that check.
   For a matching guess, the advice, the button and its question are compared with a plain model, on
   drawn surveys of every level.
 - The guess that's judged is the one on show, since a mass in hand is put down first.
-- Dragging, interrupted gestures, keys, undo, saving, two tabs, links and small screens.
+- Dragging, interrupted gestures, double clicks, keys, undo, saving, two tabs, links and small screens.
 
 ## Choices where the brief was silent
 
@@ -127,6 +127,8 @@ comes out. It's proved that no cloud can be made without passing that check.
 - A tab that has missed another's changes catches up when it's shown. If a move comes before that,
   the move is dropped and the other tab's work is kept. If another tab opens a different cloud, any
   question about the old one is withdrawn.
+- The cloud ignores a press within half a second and 30 pixels of a click on something else, such
+  as a dialog's button, since that's the rest of a double click.
 - Undo and Redo also bring back which mass was chosen.
 - A cloud whose planets have been seen may be played again by its link, and counts if it's solved.
 - Leaving a cloud asks first only if a beacon has been sent, so trial masses alone go unasked.

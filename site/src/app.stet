@@ -3,6 +3,7 @@ import widgets/toasts
 import widgets/tooltips
 import ./rules/advice { Progress }
 import ./state/finale
+import ./state/gestures
 import ./state/keyboard
 import ./state/survey
 import ./views/coach_bar { CoachBar }
@@ -19,7 +20,7 @@ claim before survey.blow_dust_away() {
 }
 
 view Page() {
-  <main class="observatory dark" on.keydown={keyboard.press(event)}>
+  <main class="observatory dark" on.keydown={keyboard.press(event)} on.pointerup={gestures.note_outside_click(event)}>
     <Masthead/>
     <div class="stage"><Sky key={survey.current.id().code()}/></div>
     <CoachBar/>

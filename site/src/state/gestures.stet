@@ -7,12 +7,19 @@ import ../rules/vector { Vector }
 import ./survey
 import ./theory
 
+// A press that comes this soon after a click, and this near it, is the rest of a double click.
+const double_click_ms = 500.0
+const double_click_pixels = 30.0
+
+data Click { at: Vector, ms: F64 }
+
 // `offset` is from the pointer to the middle of what it holds, so that nothing jumps when it's
 // picked up.
 data Drag { pointer: Int, target: Target, offset: Vector, aim_before: Launch }
 
 var drag: Drag? = none
 var hovered = Target.space
+var last_outside_click: Click? = none
 
 pub live cursor: Literal = if @drag is not none { "grabbing" } else { cursor_over(@hovered) }
 
@@ -30,8 +37,22 @@ fn locate(event: PointerEvent) -> (Vector, Target) {
   (point, handles.target_at(point, 1.0 / lens.scale(), survey.aim, movable, survey.readings))
 }
 
+fn click_of(event: PointerEvent) -> Click {
+  Click { at: Vector { x: event.client_x, y: event.client_y }, ms: event.time_stamp }
+}
+
+// A click that closes a dialog uncovers the canvas, which mustn't take the rest of a double click.
+pub fn note_outside_click(event: PointerEvent) { @last_outside_click = click_of(event) }
+
+fn repeats_outside_click(event: PointerEvent) -> Bool {
+  first = @last_outside_click else return false
+  second = click_of(event)
+  second.ms - first.ms < double_click_ms and second.at.distance_to(first.at) < double_click_pixels
+}
+
 pub fn press(event: PointerEvent) {
   if event.button != 0 or (@drag is some(drag) and drag.pointer != event.id) { return }
+  if repeats_outside_click(event) { return }
   (point, target) = locate(event)
   aim_before = survey.aim
   var grip = point
@@ -64,6 +85,8 @@ pub fn move(event: PointerEvent) {
 }
 
 pub fn release(event: PointerEvent) {
+  // The page would otherwise note this as a click outside the canvas.
+  event.stop_propagation()
   if @drag?.pointer == event.id { finish() }
 }
 

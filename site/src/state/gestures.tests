@@ -157,3 +157,12 @@ test "the rest of a double click or tap in any dialog never reaches the cloud, a
   tab.pointer_down()
   expect (trials_of(tab), tab.texts(css(".dial b"))) != before
 }
+
+test "a mass that has just been placed can be picked up at once" {
+  tab = open_game()
+  press_at(tab, 0.0, 0.0)
+  tab.pointer_up()
+  tab.pointer_down()
+  release_at(tab, 40.0, 40.0)
+  expect trials_of(tab) == ["5 at L12"]
+}
