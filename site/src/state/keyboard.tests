@@ -63,3 +63,14 @@ test "after a move is undone, the arrow keys still move the same mass" {
   for key in ["left", "ctrl+z", "right"] { tab.press(key) }
   expect trials_of(tab) == ["1 at I8", "9 at L12"]
 }
+
+test "a mass that's added after the held one is deleted doesn't take over the drag" {
+  tab = open_game()
+  place(tab, 0.0, 0.0, 3)
+  press_at(tab, 0.0, 0.0)
+  point_at(tab, 40.0, 40.0)
+  tab.press("delete")
+  tab.press("a")
+  tab.pointer_up()
+  expect trials_of(tab) == ["5 at H8"]
+}
