@@ -74,3 +74,26 @@ test "a mass that's added after the held one is deleted doesn't take over the dr
   tab.pointer_up()
   expect trials_of(tab) == ["5 at H8"]
 }
+
+test "however the held mass leaves its site, and whatever comes there next, the drag is over" {
+  set_time_limit(120s)
+  tab = open_game()
+  for keys in [
+    "delete ctrl+z",
+    "ctrl+z a",
+    "ctrl+z ctrl+shift+z",
+    "left a",
+    "a delete delete a",
+    "up down",
+  ] {
+    // This places a mass at H8, and holds it.
+    press_at(tab, 0.0, 0.0)
+    point_at(tab, 40.0, 40.0)
+    for key in keys.words() { tab.press(key) }
+    before = trials_of(tab)
+    expect before.has("5 at H8")
+    release_at(tab, 40.0, 50.0)
+    expect trials_of(tab) == before
+    for _ in before { tab.press("delete") }
+  }
+}

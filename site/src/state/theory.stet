@@ -38,6 +38,9 @@ live step = Step { trials: @trials, chosen: @chosen }
 // A carried mass stays in the layout until it's put down. The hold lapses if a key removes it.
 live hold: Hold? = if @last_hold?.from == @chosen { @last_hold } else { none }
 
+// A hold is known by its site, so one that outlived its mass would take the next to come there.
+tested claim if @last_hold is some(held) { @trials.masses.has(held.from) }
+
 // Otherwise the verdict would be on another guess than the one that the gauge was scoring.
 tested claim if @is_locked { @last_hold is none }
 
