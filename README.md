@@ -129,6 +129,7 @@ comes out. It's proved that no cloud can be made without passing that check.
   question about the old one is withdrawn.
 - The cloud ignores a press within half a second and 30 pixels of a click on something else, such
   as a dialog's button, since that's the rest of a double click.
+- Once a key has removed or moved the mass in hand, that drag moves nothing, even after an Undo.
 - Undo and Redo also bring back which mass was chosen.
 - A cloud whose planets have been seen may be played again by its link, and counts if it's solved.
 - Leaving a cloud asks first only if a beacon has been sent, so trial masses alone go unasked.

@@ -35,7 +35,7 @@ pub live chosen: Site? = if @is_locked {
 
 live step = Step { trials: @trials, chosen: @chosen }
 
-// A carried mass stays in the layout until it's put down. The hold lapses if a key removes it.
+// A carried mass stays in the layout until it's put down. The hold rests while another is chosen.
 live hold: Hold? = if @last_hold?.from == @chosen { @last_hold } else { none }
 
 // A hold is known by its site, so one that outlived its mass would take the next to come there.
@@ -67,7 +67,12 @@ fn place_chosen() -> Body? {
 fn arrange(next: Layout) {
   if @is_locked or next == @trials { return }
   @history.record(@step)
+  set_trials(next)
+}
+
+fn set_trials(next: Layout) {
   survey.arrange(next)
+  if @last_hold is some(held) and not next.masses.has(held.from) { @last_hold = none }
 }
 
 pub fn choose(site: Site) { @last_chosen = site }
@@ -134,7 +139,7 @@ pub fn step_forward() {
 }
 
 fn restore(wanted: Step) {
-  survey.arrange(wanted.trials)
+  set_trials(wanted.trials)
   @last_chosen = wanted.chosen
 }
 
