@@ -20,7 +20,11 @@ claim before survey.blow_dust_away() {
 }
 
 view Page() {
-  <main class="observatory dark" on.keydown={keyboard.press(event)} on.pointerup={gestures.note_outside_click(event)}>
+  <main
+    class="observatory dark"
+    on.keydown={keyboard.press(event)}
+    on.pointerup={gestures.note_outside_click(event)}
+  >
     <Masthead/>
     <div class="stage"><Sky key={survey.current.id().code()}/></div>
     <CoachBar/>
