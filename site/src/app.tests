@@ -1,5 +1,8 @@
-import test_tabs { BoundingBox, css, wait }
+import test_tabs { BoundingBox, BrowserTab, css, wait }
 import ./helpers { color_at, open_game, place, send }
+import ./rules/camera { Camera }
+import ./rules/physics { cloud_radius }
+import ./rules/vector { Vector }
 
 with test_tabs
 
@@ -56,5 +59,77 @@ test "at 320 wide, the strip holds its advice and its button, and the log its nu
     ("tbody tr > :first-child", ".pass-number"),
   ] {
     expect holds(tab.bounding_box(css(outer)), tab.bounding_box(css(inner)))
+  }
+}
+
+// These are the narrowest and the lowest windows that each layout in style.css gets, and some more.
+const windows = [
+  (320, 568), (360, 640), (390, 800), (639, 360), (640, 360), (700, 560), (701, 521), (720, 560),
+  (820, 1100), (900, 600), (1001, 1100), (1024, 700), (1180, 820), (1181, 521), (1181, 830),
+  (1300, 500),
+]
+
+// Returns how far the nearest part of a box is from the middle of the canvas.
+fn distance_from_middle(canvas: BoundingBox, box: BoundingBox) -> F64 {
+  middle = Vector { x: canvas.x + canvas.width / 2.0, y: canvas.y + canvas.height / 2.0 }
+  x = middle.x.clamp(box.x, box.x + box.width)
+  y = middle.y.clamp(box.y, box.y + box.height)
+  middle.distance_to(Vector { x, y })
+}
+
+fn expect_room_for_text(tab: BrowserTab) {
+  // Bearings and beacon numbers reach 42 pixels beyond the rim.
+  canvas = tab.bounding_box(css("canvas"))
+  reach = Camera { width: canvas.width, height: canvas.height }.scale() * cloud_radius + 42.0
+  for box in tab.bounding_boxes(css(".masthead :is(h1, span, b, button)")) {
+    expect not box.overlaps(canvas) or distance_from_middle(canvas, box) >= reach
+  }
+
+  strip = tab.bounding_box(css(".coach"))
+  parts = tab.bounding_boxes(css(".coach > *"))
+  for index, part in parts {
+    expect holds(strip, part) and part.y + part.height + 4.0 <= strip.y + strip.height
+    expect not parts[..index].any(other => other.overlaps(part))
+  }
+
+  for selector in ["html", ".coach *", ".passes", "th", "td"] {
+    expect not tab.overflows_horizontally(css(selector))
+  }
+
+  if tab.count(css(".pass-number")) == 0 { return }
+  cells = tab.bounding_boxes(css("tbody tr > :first-child"))
+  for index, number in tab.bounding_boxes(css(".pass-number")) {
+    expect holds(cells[index], number)
+  }
+}
+
+test "no text overlaps or is cut off in any window, with the longest names, advice and figures" {
+  set_time_limit(240s)
+  tab = open_game(address: "/?cloud=spark-99999")
+  match each(0..4) {
+    0 => expect tab.is_visible("No evidence yet")
+    1 => {
+      send(tab, 300, 70, 20)
+      wait(2s)
+      place(tab, 10.0, 30.0, 8)
+      expect tab.has_text(css(".coach p"), "close to yours. Test it")
+    }
+    2 => {
+      tab.click("Blow the dust away")
+      tab.click("Blow it away")
+      expect tab.is_visible("Next cloud: First light")
+    }
+    else => {
+      tab.visit("/?cloud=deep-99999")
+      for speed in 10..=20 { send(tab, 248, 70, speed) }
+      send(tab, 248, -40, 5)
+      wait(6s)
+      expect tab.has_text(css(".coach p"), "no one place. Press the dust")
+    }
+  }
+
+  for (width, height) in windows {
+    tab.resize(width, height)
+    expect_room_for_text(tab)
   }
 }
