@@ -105,6 +105,8 @@ comes out. It's proved that no cloud can be made without passing that check.
   drawn surveys of every level.
 - The guess that's judged is the one on show, since a mass in hand is put down first.
 - Dragging, interrupted gestures, double clicks, keys, undo, saving, two tabs, links and small screens.
+  From 320 pixels wide up, the masthead is clear of the rim's numbers, and the advice strip and the
+  log hold their text. That's measured in sixteen windows, with Chromium's default fonts.
 
 ## Choices where the brief was silent
 

@@ -48,7 +48,7 @@ body, .observatory { background: var(--space) }
 .masthead button { flex: none; pointer-events: auto }
 .masthead hgroup { margin-right: auto }
 .masthead h1 { font-size: 1.45rem; font-weight: 400; line-height: 1.1; letter-spacing: 0 }
-.masthead p { display: grid; color: #aaa6d6 }
+.masthead p { display: grid; justify-items: start; color: #aaa6d6 }
 .masthead b { color: var(--seen); font-weight: 500 }
 
 /* The console */
@@ -94,7 +94,7 @@ body, .observatory { background: var(--space) }
 .passes :is(td, th) { padding: 0.25rem 0.15rem; font-size: 0.8rem; line-height: 1.3 }
 /* Fixed columns don't shift about as the predictions change under a drag. */
 .passes table { table-layout: fixed; width: 100% }
-.passes th:nth-child(1) { width: 9% }
+.passes th:nth-child(1) { width: 2.2rem }
 .passes th:nth-child(2) { width: 21% }
 .passes th:nth-child(3) { width: 15% }
 .passes th:nth-child(4) { width: 18% }
@@ -161,14 +161,14 @@ body, .observatory { background: var(--space) }
 
 @keyframes appear { from { opacity: 0 } }
 
-/* The strip under the cloud has a fixed height, so that new advice never resizes the canvas. */
+/* The strip under the cloud has room for the longest advice, so that none resizes the canvas. */
 
 .coach {
   grid-area: coach;
   display: flex;
   align-items: center;
   gap: 1.2rem;
-  height: 5rem;
+  min-height: 5rem;
   padding: 0 1.4rem;
   background: var(--panel);
   border-top: 1px solid var(--rule);
@@ -214,16 +214,25 @@ dialog.help { width: min(40rem, 100vw - 2rem); max-width: none }
 
 /* Smaller screens */
 
-@media (max-width: 1180px) {
-  .observatory { grid-template-columns: minmax(0, 1fr) 24rem }
+@media (max-width: 1180px), (max-height: 520px) {
+  .observatory {
+    grid-template:
+      "masthead console" auto "stage console" minmax(0, 1fr) "coach console" auto
+      / minmax(0, 1fr) 24rem;
+  }
+
+  /* The canvas's corners are too small to hold the masthead. */
+  .masthead { grid-area: masthead; padding: 0.7rem 1.1rem 0.2rem }
+  .masthead h1 { font-size: 1.1rem }
+  .masthead p { display: flex; flex-wrap: wrap; column-gap: 0.3rem; font-size: 0.8rem }
 
   .coach {
     flex-wrap: wrap;
     align-content: center;
     justify-content: space-between;
-    gap: 0.2rem;
-    height: 8.2rem;
-    padding: 0 1.1rem;
+    gap: 0.2rem 0.4rem;
+    min-height: 8.2rem;
+    padding: 0.4rem 1.1rem;
   }
 
   .coach p {
@@ -231,23 +240,28 @@ dialog.help { width: min(40rem, 100vw - 2rem); max-width: none }
     flex: 100%;
     display: flex;
     align-items: center;
-    height: 3lh;
+    min-height: 3lh;
     font-size: 0.83rem;
   }
+
+  .gauge { flex: 1 0 6.75rem; max-width: 7.5rem }
 }
 
 /* On a phone the cloud stays in view while the controls scroll under it. */
 @media (max-width: 700px), (max-width: 1000px) and (orientation: portrait), (max-height: 520px) {
   html { scroll-padding-top: min(100vw, 54svh) }
   .observatory { display: block; height: auto }
-  .masthead { padding: 0.7rem 1.1rem 0.2rem }
-  .masthead h1 { font-size: 1.1rem }
-  .masthead p { display: block; font-size: 0.8rem }
   .stage { position: sticky; top: 0; z-index: 5; height: min(100vw, 54svh) }
   .console { overflow: visible; border-left: 0 }
   .console > .evidence { flex: none }
   .masses button { height: 2.4rem }
   .passes :is(td, th) { font-size: 0.75rem }
+}
+
+/* The log needs the whole width of a narrow phone. */
+@media (max-width: 380px) {
+  .evidence .passes { margin-inline: -1.1rem }
+  .passes :is(td, th), .passes .sent { font-size: 0.7rem }
 }
 
 /* On a phone that's held sideways, they scroll beside it. */

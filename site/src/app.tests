@@ -64,7 +64,7 @@ test "at 320 wide, the strip holds its advice and its button, and the log its nu
 
 // These are the narrowest and the lowest windows that each layout in style.css gets, and some more.
 const windows = [
-  (320, 568), (360, 640), (390, 800), (639, 360), (640, 360), (700, 560), (701, 521), (720, 560),
+  (320, 568), (381, 640), (390, 800), (639, 360), (640, 360), (700, 560), (701, 521), (720, 560),
   (820, 1100), (900, 600), (1001, 1100), (1024, 700), (1180, 820), (1181, 521), (1181, 830),
   (1300, 500),
 ]
@@ -92,11 +92,22 @@ fn expect_room_for_text(tab: BrowserTab) {
     expect not parts[..index].any(other => other.overlaps(part))
   }
 
-  for selector in ["html", ".coach *", ".passes", "th", "td"] {
+  // The strip would grow for text that it had no room for, and so resize the canvas.
+  expect strip.height < 132.0
+
+  for selector in ["html", ".coach *", ".passes"] {
     expect not tab.overflows_horizontally(css(selector))
   }
 
+  // A heading's button sticks out of its cell by design, so this goes by what's in the button.
+  for index, cell in tab.bounding_boxes(css("th")) {
+    for box in tab.bounding_boxes(css("th:nth-child({index + 1}) :not(button)")) {
+      expect holds(cell, box)
+    }
+  }
+
   if tab.count(css(".pass-number")) == 0 { return }
+  expect not tab.overflows_horizontally(css("td"))
   cells = tab.bounding_boxes(css("tbody tr > :first-child"))
   for index, number in tab.bounding_boxes(css(".pass-number")) {
     expect holds(cells[index], number)
@@ -124,6 +135,9 @@ test "no text overlaps or is cut off in any window, with the longest names, advi
       for speed in 10..=20 { send(tab, 248, 70, speed) }
       send(tab, 248, -40, 5)
       wait(6s)
+      send(tab, 300, -70, 4)
+      tab.click("Beacon 12")
+      expect tab.has_text(css("tbody"), "171.1° R") and tab.has_text(css("tbody"), "inside…")
       expect tab.has_text(css(".coach p"), "no one place. Press the dust")
     }
   }
