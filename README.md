@@ -54,8 +54,7 @@ That the page gives them the right values, and shows their answers, is only test
   every planet and nothing else. That each is handed over just once is only tested.
 - A survey gives away nothing but the news so far. If two surveys of one level have had the same
   launches and the same news, and still have their dust, they give the same readings, waits and
-  refusals, whatever their planets are. A new way to ask a survey something has to be added to that
-  proof, `only_the_news_depends_on_the_planets`, by hand.
+  refusals, whatever their planets are. That proof is `only_the_news_depends_on_the_planets`.
 - A beacon on its way is reported once the day of its exit has come, or day 60 if it's lost, and not
   before. Counting the days is only tested.
 - A survey hands over its planets only once the dust is gone, and after that the guess can't change.
@@ -83,9 +82,10 @@ That the page gives them the right values, and shows their answers, is only test
 
 **Refused by the compiler.** Private fields and the `only` lines in package.stet stop the views and
 the painting from making a cloud out of its id, peeking through a spare survey, reading an outcome
-early, or flying a beacon past a list of bodies of their own. They don't stop the modules that those
-lines list from passing a secret on, or other code from forging a save, so read a change with that
-in mind.
+early, or flying a beacon past a list of bodies of their own. No other module can call a new function
+of rules/game until it's listed there, and it should be added to the proof above first. The lines
+don't cover a field that's made public, and don't stop the modules that they list from passing a
+secret on, or other code from forging a save, so read a change with that in mind.
 
 **Checked on every cloud.** Removing any one planet has to visibly change at least 4 of 24 different
 sample passes, by moving the exit about three degrees round the rim or changing whether the beacon
@@ -100,6 +100,8 @@ comes out. It's proved that no cloud can be made without passing that check.
   native code. Only a few are checked in a browser.
 - What's shown doesn't give the planets away. Two different clouds read alike until their news
   differs, and in one cloud the pixels over each planet and along a true path are bare, opaque dust.
+  The advice, the button and its question treat the right guess like a wrong one: with no evidence,
+  with a rival, and when it's ready.
 - The log's figures, the main marks on the canvas, the hints, the advice and the verdict's wording.
   For a matching guess, the advice, the button and its question are compared with a plain model, on
   drawn surveys of every level.

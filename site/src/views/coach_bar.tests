@@ -150,3 +150,25 @@ test "a guess with a rival is questioned even when there are no beacons left" {
   place(tab, -50.0, 20.0, 6)
   expect_strip(tab, rivaled)
 }
+
+// If anything here went by the planets, a player could tell from it that this guess is wrong.
+test "a wrong guess with no rival is as ready as a right one" {
+  tab = open_game()
+  send(tab, 130, 10, 18)
+  send(tab, 130, 20, 15)
+  wait(2s)
+
+  // The planet is 6 at C10, seven steps away.
+  place(tab, 20.0, 30.0, 1)
+  expect_strip(tab, ready)
+  expect tab.is_visible(role(:img, "0 of 3 stars"))
+}
+
+test "with no evidence, the right guess is shown and questioned just as a wrong one is" {
+  tab = open_game()
+  place(tab, -50.0, 20.0, each(5, 6))
+  expect tab.has_text(css(".coach p"), "This cloud hides 1 planet. Drag")
+  expect not tab.is_visible(css(".gale.ready"))
+  tab.click("Blow the dust away")
+  expect tab.has_text(css("dialog"), "The evidence doesn't back your trial masses yet")
+}
