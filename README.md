@@ -38,15 +38,16 @@ A guess is *ready* when:
 - there are two exits for each mass, or no beacons are left;
 - and it has no rival.
 
-Only then does the advice say to blow the dust away, and the button turn green and skip its question.
+Only then does the advice say to blow the dust away, and only then is the button green, with no
+question.
 
 **A ready guess can still be wrong.** A guess that's further off can still fit, such as one with a
 mass two steps away or with two masses changed, and nothing looks for those.
 
 ## The rules that it keeps
 
-**Proved.** All but one of the proofs are about the functions in rules/, and about calls that return.
-That the page gives them the right values, and shows their answers, is only tested.
+**Proved.** All but one of the proofs are about the functions in rules/, and about calls that
+return. That the page gives them the right values, and shows their answers, is only tested.
 
 - Sending a beacon, changing the trial masses and blowing the dust away all leave the planets as
   they were. (That masses are whole numbers from 1 to 9 is part of their type.)
@@ -76,16 +77,16 @@ That the page gives them the right values, and shows their answers, is only test
 - The search for a rival finds one just when there is one. A guess is ready just when it meets the
   conditions above, and the advice says so just then. That the page searches the guess that's on
   show is only tested.
-- The page makes a guess final only once it has been found ready, or the player has said yes to a
-  question.
+- The page blows the dust away only after it has found a guess ready, or the player has said yes to
+  a question. That it's the same guess, and the right question, is only tested.
 - Moving a trial mass to another site never loses or copies one, or changes any other.
 
 **Refused by the compiler.** Private fields and the `only` lines in package.stet stop the views and
 the painting from making a cloud out of its id, peeking through a spare survey, reading an outcome
-early, or flying a beacon past a list of bodies of their own. No other module can call a new function
-of rules/game until it's listed there, and it should be added to the proof above first. The lines
-don't cover a field that's made public, and don't stop the modules that they list from passing a
-secret on, or other code from forging a save, so read a change with that in mind.
+early, or flying a beacon past a list of bodies of their own. No other module can call a new
+function of rules/game until it's listed there, and it should be added to the proof above first. The
+lines don't cover a field that's made public, and don't stop the modules that they list from passing
+a secret on, or other code from forging a save, so read a change with that in mind.
 
 **Checked on every cloud.** Removing any one planet has to visibly change at least 4 of 24 different
 sample passes, by moving the exit about three degrees round the rim or changing whether the beacon
@@ -106,9 +107,9 @@ comes out. It's proved that no cloud can be made without passing that check.
   For a matching guess, the advice, the button and its question are compared with a plain model, on
   drawn surveys of every level.
 - The guess that's judged is the one on show, since a mass in hand is put down first.
-- Dragging, interrupted gestures, double clicks, keys, undo, saving, two tabs, links and small screens.
-  From 320 pixels wide up, the masthead is clear of the rim's numbers, and the advice strip and the
-  log hold their text. That's measured in sixteen windows, with Chromium's default fonts.
+- Dragging, interrupted gestures, double clicks, keys, undo, saving, two tabs and links.
+- The masthead is clear of the rim's numbers, and the advice strip and the log hold their text.
+  That's measured in sixteen windows from 320 pixels wide, with Chromium's default fonts.
 
 ## Choices where the brief was silent
 
@@ -119,8 +120,8 @@ comes out. It's proved that no cloud can be made without passing that check.
 - There's room for six trial masses. A save that has more opens with its first six.
 - An exit includes its direction. A pass matches within 1% of the cloud's radius, 1°, 0.1 km/s and
   0.1 days, or if both the real beacon and the predicted one are lost.
-- The search for a rival waits until a carried mass is put down. Until then the guess isn't ready,
-  and advice that would have said so asks for the mass to be put down.
+- The search for a rival waits while a mass is carried away from its site. Meanwhile the guess isn't
+  ready, and if nothing else stands in its way, the advice asks for the mass to be put down.
 - Two stars need a trial mass within a step of every planet, and none left over. One star needs that
   for any planet.
 - Revealed planets are drawn larger than life, so a near miss can seem to graze one.
