@@ -25,6 +25,32 @@ about six minutes on four cores.
 There are four levels, with one to five planets. The **?** button has the rest, including the keys.
 Your survey is saved in the browser, and the link button gives a friend the same cloud.
 
+## The gold beams
+
+The beams show where the *chosen* trial mass belongs, taking your *other* masses as right.
+
+With no other masses, a beam starts where the straight line that a beacon went in on meets the one
+that it came out on, if that's inside the cloud and the bend is 4° to 50°. Otherwise each pass that
+came out has two legs, which are flown through the other masses alone:
+
+- the inward leg is the beacon flown from its launch;
+- the outward leg is the beacon flown backward from its exit, at the speed and direction seen there.
+
+A leg ends at the rim, on a mass, or after 60 days. The pass has a beam if its legs cross exactly
+once inside the cloud, with a turn of 2° to 50° from one to the other. The beam starts at the
+crossing, points to the inside of the turn, and stops at the rim. The chosen pass's dotted gold line
+follows its legs, and the advice gives its turn. If it has no beam, the advice names the beacon
+whose beam has the largest turn, or the lowest number in a tie.
+
+A pass that's lost, still inside, or matched by the whole guess has no beam. So moving or weighing
+the chosen mass can put a beam out, but never moves one.
+
+**A beam can point at nothing,** if your other masses are wrong, or two planets are missing.
+
+If the paths bury the beams, turn off **Other paths**, or press P. Then only the chosen pass has its
+predicted path and red arc. The switch is on when the page loads, isn't saved or undone, stays as
+it's set for a new cloud, and doesn't affect the true paths.
+
 ## When a guess is ready
 
 A *rival* is a guess that differs from yours in just one trial mass, and also matches every pass
@@ -122,6 +148,10 @@ comes out. It's proved that no cloud can be made without passing that check.
   0.1 days, or if both the real beacon and the predicted one are lost.
 - The search for a rival waits while a mass is carried away from its site. Meanwhile the guess isn't
   ready, and if nothing else stands in its way, the advice asks for the mass to be put down.
+- Two turns tie if the advice would give them the same figure, to a tenth of a degree.
+- A mass that's being carried is still the chosen one, even outside the cloud, until it's let go.
+  While the dust blows away, the beams fade where they were.
+- The dotted white preview of the next beacon isn't a pass's path, so Other paths leaves it alone.
 - Two stars need a trial mass within a step of every planet, and none left over. One star needs that
   for any planet.
 - Revealed planets are drawn larger than life, so a near miss can seem to graze one.
