@@ -26,5 +26,6 @@ limits site
 
   // The page flies beacons only through a Layout or a Guess, which are what the proofs are about.
   only site/src/rules/layout, site/src/rules/guess may use site/src/rules/physics.fly
+  only site/src/rules/layout may use site/src/rules/physics.fly_back
 
 ui site/

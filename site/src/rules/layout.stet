@@ -1,7 +1,7 @@
 // Masses on a grid. The hidden planets are one Layout and the player's trial masses are another.
 // The grid is what lets a guess be exactly right, which a slow, chaotic pass demands.
 import json { Json }
-import ./physics { Body, Flight, Launch, Mass }
+import ./physics { Body, Exit, Flight, Launch, Mass }
 import ./vector { Vector }
 
 pub const grid_spacing = 10.0
@@ -70,6 +70,8 @@ fn Layout.bodies_at(self, sites: [Site]) -> List<Body> {
 }
 
 pub fn Layout.fly(self, launch: Launch) -> Flight { physics.fly(@bodies(), launch) }
+
+pub fn Layout.fly_back(self, exit: Exit) -> Flight { physics.fly_back(@bodies(), exit) }
 
 pub fn Layout.with_mass(self, site: Site, mass: Mass) -> Layout {
   claim result.masses.get(site) == mass

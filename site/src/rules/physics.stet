@@ -1,5 +1,6 @@
-// How a beacon flies. Real beacons and predicted ones both go through `fly`, and there's no other
-// physics. Times are in days and speeds in km/s, so a unit of length is a day's travel at 1 km/s.
+// How a beacon flies. Real beacons, predicted ones and those that are flown backward all go through
+// `fly_from`, and there's no other physics. Times are in days and speeds in km/s, so a unit of
+// length is a day's travel at 1 km/s.
 import json { Json }
 import ./vector { Vector, toward }
 
@@ -47,7 +48,17 @@ pub fn Flight.position_on(self, day: F64) -> Vector? {
 data Beacon { at: Vector, velocity: Vector }
 
 pub fn fly(bodies: [Body], launch: Launch) -> Flight {
-  var beacon = Beacon { at: launch.start(), velocity: toward(launch.heading()) * F64(launch.speed) }
+  velocity = toward(launch.heading()) * F64(launch.speed)
+  fly_from(bodies, Beacon { at: launch.start(), velocity })
+}
+
+// Gravity is the same with time reversed, so this shows how a beacon could have got to its exit.
+pub fn fly_back(bodies: [Body], exit: Exit) -> Flight {
+  fly_from(bodies, Beacon { at: exit.at, velocity: exit.velocity * -1.0 })
+}
+
+fn fly_from(bodies: [Body], start: Beacon) -> Flight {
+  var beacon = start
   var path: List<Vector> = [beacon.at]
   for step in 0..battery_days * steps_per_day {
     next = beacon.after_step(bodies)

@@ -84,3 +84,29 @@ test "a beacon may come out on day 55, but one that's still inside on day 60 is 
   expect trapped.outcome is :lost
   expect trapped.position_on(60.0) is not none and trapped.position_on(60.1) is none
 }
+
+test "a beacon that's flown back from its exit leaves where it was launched" (
+  launch: Launch,
+  mass: Mass,
+) {
+  planet = Body { at: Vector { x: 40.0, y: -20.0 }, mass }
+  flight = fly([planet], launch)
+  :emerged(exit) = flight.outcome else return
+
+  // The two flights take their steps at different places, so one may hit what the other grazed.
+  if flight.path.any(point => point.distance_to(planet.at) < planet.radius() + 0.1) { return }
+  :emerged(start) = fly_back([planet], exit).outcome else panic("it didn't get back")
+  expect start.at.distance_to(launch.start()) < 0.5 and start.days.is_near(exit.days, 0.1)
+  expect turn_between(launch.heading() + 180.0, start.velocity.bearing()).abs() < 0.5
+}
+
+test "a flight backward ends on a mass, or after 60 days" {
+  planet = Body { at: Vector {}, mass: 5 }
+  crash = fly_back([planet], exit_of([], eastward))
+  expect crash.outcome is :lost and crash.path.last() is some(end) and 0.0 < end.x < planet.radius()
+
+  giants = [-30.0, 0.0, 30.0].map(x => Body { at: Vector { x }, mass: 9 })
+  exit = Exit { at: toward(0.0) * 100.0, velocity: toward(70.0) * 4.0, days: 1.0 }
+  trapped = fly_back(giants, exit)
+  expect trapped.position_on(60.0) is not none and trapped.position_on(60.1) is none
+}
