@@ -1,21 +1,57 @@
-// The simple hint in a gentle pass. It's worked out from the launch and the exit alone.
+// Where a pass says that a missing mass is. It's worked out from the launch, the exit and the
+// player's other masses alone.
+import ./crossing { crossings }
+import ./layout { Layout }
 import ./physics { Exit, Launch, cloud_radius }
 import ./reading { bend }
-import ./vector { Vector, toward }
+import ./vector { Vector, toward, turn_between }
 
 // A smaller bend is often two pulls that nearly cancel, and a larger one is no longer simple.
 const least_bend = 4.0
 const most_bend = 50.0
 
-// `corner` is where the line that a beacon went in on meets the one that it came out on. If a
-// single planet turned it, that lies roughly along the bearing `pull` from there.
-pub data Hint { corner: Vector, pull: F64 }
+// Once the other masses are allowed for, what's left may be the pull of one light planet.
+const least_turn = 2.0
 
+// `corner` is where the way that a beacon went in meets the way that it came out, and `turn` is how
+// many degrees to its right it turns there. If a single planet did that, it lies roughly along the
+// bearing `pull` from the corner.
+pub data Hint { way_in: List<Vector>, corner: Vector, way_out: List<Vector>, turn: F64, pull: F64 }
+
+// With no other masses, both ways are straight.
 pub fn hint_from(launch: Launch, exit: Exit) -> Hint? {
-  if not (least_bend <= bend(launch, exit).abs() <= most_bend) { return none }
+  turn = bend(launch, exit)
+  if not (least_bend <= turn.abs() <= most_bend) { return none }
   (inward, outward) = (toward(launch.heading()), toward(exit.velocity.bearing()))
   along = (exit.at - launch.start()).cross(outward) / inward.cross(outward)
   corner = launch.start() + inward * along
   if corner.length() >= cloud_radius { return none }
-  Hint { corner, pull: (outward - inward).bearing() }
+  Hint {
+    way_in: [launch.start(), corner],
+    corner,
+    way_out: [corner, exit.at],
+    turn,
+    pull: (outward - inward).bearing(),
+  }
+}
+
+pub fn hint_allowing_for(others: Layout, launch: Launch, exit: Exit) -> Hint? {
+  if others.masses.is_empty() { return hint_from(launch, exit) }
+  hint_between(others.fly(launch).path, others.fly_back(exit).path.reversed())
+}
+
+// Both legs run the way that the beacon went, and end at the rim, so any crossing is in the cloud.
+fn hint_between(inward: [Vector], outward: [Vector]) -> Hint? {
+  [(leaving, joining)] = crossings(inward, outward) else return none
+  (before, after) = (leaving.heading_on(inward), joining.heading_on(outward))
+  turn = turn_between(before, after)
+  if not (least_turn <= turn.abs() <= most_bend) { return none }
+  corner = leaving.point_on(inward)
+  Hint {
+    way_in: inward[..leaving.step + 1] + [corner],
+    corner,
+    way_out: [corner] + outward[joining.step + 1..],
+    turn,
+    pull: (toward(after) - toward(before)).bearing(),
+  }
 }
