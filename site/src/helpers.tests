@@ -74,3 +74,20 @@ pub fn solve_first_cloud(tab: BrowserTab) {
   tab.double_click("Blow the dust away")
   wait(4s)
 }
+
+// Three of these masses are right, and the chosen one is 5 at H8. The planet left is 1 at K7.
+pub fn open_deep_77() -> BrowserTab {
+  tab = open_game(address: "/?cloud=deep-77")
+  for (bearing, angle, speed) in [
+    (270, 0, 18), (0, 10, 18), (90, 20, 20), (180, -15, 19), (135, 25, 20), (225, -30, 20),
+  ] {
+    send(tab, bearing, angle, speed)
+  }
+
+  wait(7s)
+  for (x, y, mass) in [(20.0, 30.0, 7), (0.0, -70.0, 7), (-30.0, -40.0, 5), (0.0, 0.0, 5)] {
+    place(tab, x, y, mass)
+  }
+
+  tab
+}

@@ -1,6 +1,6 @@
 // The marks that beacons leave round the rim.
 import ../rules/handles { Badge, badge_point }
-import ../rules/hint { hint_from }
+import ../rules/hint { Hint }
 import ../rules/reading { Reading, afterglow_days, day_of_news }
 import ../rules/vector { Vector, toward }
 import ./brush { Brush }
@@ -30,15 +30,13 @@ pub fn draw_marks(brush: Brush, badge: Badge, is_chosen: Bool) {
   }
 }
 
-pub fn draw_hint(brush: Brush, pass: Reading, is_chosen: Bool) {
-  some(:emerged(exit)) = pass.seen else return
-  found = hint_from(pass.launch, exit) else return
+pub fn draw_hint(brush: Brush, hint: Hint, is_chosen: Bool) {
   brush.faded(if is_chosen { 1.0 } else { 0.4 }, () => {
-    brush.beam(found.corner, found.pull, 17.0, 75.0, colors.seen)
+    brush.beam(hint.corner, hint.pull, 17.0, 75.0, colors.seen)
   })
 
   if is_chosen {
-    brush.line([pass.launch.start(), found.corner, exit.at], "{colors.seen}88", dash: 1.0)
+    for way in [hint.way_in, hint.way_out] { brush.line(way, "{colors.seen}88", dash: 1.0) }
   }
 }
 

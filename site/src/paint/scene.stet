@@ -3,6 +3,7 @@ import browser
 import ../rules/handles { Badge }
 import ../rules/layout { Layout }
 import ../rules/physics { Body }
+import ../state/coach
 import ../state/finale
 import ../state/survey
 import ../state/theory
@@ -44,10 +45,12 @@ pub fn draw(brush: Brush, texture: HTMLCanvasElement, seconds: F64) {
 
 fn draw_predictions(brush: Brush) {
   tools.draw_grid(brush)
+  for beam in coach.beams {
+    passes.draw_hint(brush, beam.hint, survey.chosen_pass == beam.number)
+  }
+
   for comparison in theory.comparisons {
-    is_chosen = survey.chosen_pass == comparison.pass.number
-    if comparison.fit() != 100 { passes.draw_hint(brush, comparison.pass, is_chosen) }
-    predictions.draw(brush, comparison, is_chosen)
+    predictions.draw(brush, comparison, survey.chosen_pass == comparison.pass.number)
   }
 }
 

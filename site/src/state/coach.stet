@@ -1,5 +1,6 @@
 // How the player is getting on, going only by what they've done and seen.
 import ../rules/advice { Progress }
+import ../rules/beam { Beam }
 import ../rules/rival
 import ./survey
 import ./theory
@@ -7,6 +8,10 @@ import ./theory
 // The search is too slow to follow a drag, so it's about the masses where they were last put down.
 live has_rival = rival.has_rival(theory.trials, survey.readings)
 live is_worth_searching = theory.fit == 100 and theory.bodies == theory.trials.bodies()
+
+// A drag changes neither the other masses nor the readings, so it flies no legs.
+live possible_beams: List<Beam> = beam.possible_beams(theory.others, survey.readings)
+pub live beams: List<Beam> = beam.unmatched(@possible_beams, theory.comparisons)
 
 pub live progress = Progress {
   level: survey.current.id().level,

@@ -25,13 +25,16 @@ pub live can_undo = not @is_locked and @history.can_undo()
 pub live can_redo = not @is_locked and @history.can_redo()
 
 // If the chosen mass is removed, the choice falls to another.
-pub live chosen: Site? = if @is_locked {
-  none
-} else if @last_chosen is some(site) and @trials.masses.has(site) {
+live choice: Site? = if @last_chosen is some(site) and @trials.masses.has(site) {
   site
 } else {
   @trials.masses.keys().last()
 }
+
+pub live chosen: Site? = if @is_locked { none } else { @choice }
+
+// These stay as they were when the guess is locked, so that the beams don't jump as they fade.
+pub live others: Layout = if @choice is some(site) { @trials.without(site) } else { @trials }
 
 live step = Step { trials: @trials, chosen: @chosen }
 

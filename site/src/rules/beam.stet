@@ -1,0 +1,21 @@
+// The gold beams, which show where the chosen trial mass belongs if the others are right.
+import ./hint { Hint, hint_allowing_for }
+import ./layout { Layout }
+import ./reading { Comparison, Reading }
+
+// `number` is the beacon's.
+pub data Beam { number: Int, hint: Hint }
+
+// Returns the beams that the passes have whenever they don't match. This is too slow to follow a
+// drag, and needn't, since it isn't given the chosen mass.
+pub fn possible_beams(others: Layout, passes: [Reading]) -> List<Beam> {
+  passes.filter_map(pass => {
+    some(:emerged(exit)) = pass.seen else return none
+    Beam { number: pass.number, hint: try hint_allowing_for(others, pass.launch, exit) }
+  })
+}
+
+// A pass that the whole guess matches has nothing left to point at.
+pub fn unmatched(beams: [Beam], passes: [Comparison]) -> List<Beam> {
+  beams.filter(beam => not passes.any(it => it.pass.number == beam.number and it.fit() == 100))
+}
