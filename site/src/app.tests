@@ -117,7 +117,7 @@ fn expect_room_for_text(tab: BrowserTab) {
 test "no text overlaps or is cut off in any window, with the longest names, advice and figures" {
   set_time_limit(240s)
   tab = open_game(address: "/?cloud=spark-99999")
-  match each(0..4) {
+  match each(0..5) {
     0 => expect tab.is_visible("No evidence yet")
     1 => {
       send(tab, 300, 70, 20)
@@ -129,6 +129,13 @@ test "no text overlaps or is cut off in any window, with the longest names, advi
       tab.click("Blow the dust away")
       tab.click("Blow it away")
       expect tab.is_visible("Next cloud: First light")
+    }
+    3 => {
+      tab.visit("/?cloud=deep-77")
+      for speed in 11..=20 { send(tab, 90, 20, speed) }
+      wait(6s)
+      for (x, y, mass) in [(20.0, 30.0, 7), (0.0, -70.0, 7), (0.0, 0.0, 5)] { place(tab, x, y, mass) }
+      expect tab.has_text(css(".coach p"), "Allowing for your other masses, beacon 10 bent")
     }
     else => {
       tab.visit("/?cloud=deep-99999")

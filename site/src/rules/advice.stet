@@ -1,7 +1,7 @@
 // What to tell the player next. It goes only by what they can see.
+import ./beam { Beam, sharpest }
 import ./cloud { Level }
 import ./evidence { overall_fit }
-import ./hint { hint_from }
 import ./reading { Comparison, bend }
 
 // `has_rival` is none if there has been no search, as while a mass is being carried.
@@ -10,6 +10,8 @@ pub data Progress {
   passes: List<Comparison>,
   chosen: Int?,
   trial_count: Int,
+  has_other_masses: Bool,
+  beams: List<Beam>,
   beacons_left: Int,
   has_rival: Bool?,
 }
@@ -71,10 +73,10 @@ fn Progress.advice_before_match(self) -> Text {
     else return "This cloud hides {planet_count(@level)}. Drag the white launcher or its arrow, and send a beacon through."
 
   is_time_to_guess = @trial_count == 0 and chosen.pass.seen is not none
-  report(chosen) + (if is_time_to_guess { " Press the dust to place a trial mass." } else { "" })
+  @report(chosen) + (if is_time_to_guess { " Press the dust to place a trial mass." } else { "" })
 }
 
-fn report(comparison: Comparison) -> Text {
+fn Progress.report(self, comparison: Comparison) -> Text {
   pass = comparison.pass
   name = "Beacon {pass.number}"
   seen = pass.seen else return "{name} is somewhere in the dust…"
@@ -83,8 +85,24 @@ fn report(comparison: Comparison) -> Text {
   }
 
   :emerged(exit) = seen else return "{name} never came out. It hit a planet, or was trapped."
-  turn = bend(pass.launch, exit)
-  bent = "{name} bent {turn.abs().to_fixed(1)}° to its {if turn < 0.0 { "left" } else { "right" }}"
-  if hint_from(pass.launch, exit) is not none { return "{bent}, pulled along the gold beam." }
-  "{bent}, which points to no one place."
+  subject = if @has_other_masses {
+    "Allowing for your other masses, beacon {pass.number}"
+  } else {
+    name
+  }
+
+  if @beams.first_where(it => it.number == pass.number) is some(own) {
+    return "{subject} {bent(own.hint.turn)}, pulled along the gold beam."
+  }
+
+  if not @has_other_masses {
+    return "{subject} {bent(bend(pass.launch, exit))}, which points to no one place."
+  }
+
+  try_it = if sharpest(@beams) is some(best) { " Try beacon {best.number}." } else { "" }
+  "{subject} points to no one place.{try_it}"
+}
+
+fn bent(turn: F64) -> Text {
+  "bent {turn.abs().to_fixed(1)}° to its {if turn < 0.0 { "left" } else { "right" }}"
 }

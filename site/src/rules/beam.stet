@@ -19,3 +19,9 @@ pub fn possible_beams(others: Layout, passes: [Reading]) -> List<Beam> {
 pub fn unmatched(beams: [Beam], passes: [Comparison]) -> List<Beam> {
   beams.filter(beam => not passes.any(it => it.pass.number == beam.number and it.fit() == 100))
 }
+
+// Returns the beam with the largest turn, or the lowest number in a tie. Turns are compared as the
+// advice gives them, or rounding errors would decide between two passes that mirror each other.
+pub fn sharpest(beams: [Beam]) -> read Beam? {
+  beams.min_by(beam => (-beam.hint.turn.abs().round_to(1), beam.number))
+}

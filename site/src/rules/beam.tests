@@ -2,8 +2,26 @@ import test_tabs { BrowserTab, TestColor, css, wait }
 import ../helpers {
   color_at, open_deep_77, open_game, place, point_at, press_at, release_at, send, trials_of,
 }
+import ./vector { Vector }
 
 with test_tabs
+
+fn sharpest_of(turns: [(Int, F64)]) -> Int? {
+  beams = turns.map(((number, turn)) => {
+    Beam { number, hint: Hint { way_in: [], corner: Vector {}, way_out: [], turn, pull: 0.0 } }
+  })
+
+  sharpest(beams)?.number
+}
+
+test sharpest_of {
+  []                               => none
+  [(1, 3.0), (2, -4.2), (5, 4.1)]  => 2
+  [(1, -3.0), (2, -4.2), (5, 4.3)] => 5
+  [(4, 7.0), (2, -7.0), (3, 7.0)]  => 2
+  [(1, 4.16), (2, 4.24)]           => 1
+  [(1, 4.14), (2, 4.16)]           => 2
+}
 
 // At the start, each of these is in just that beacon's beam, and clear of the grid's dots and the
 // paths.

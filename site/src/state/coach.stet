@@ -18,6 +18,8 @@ pub live progress = Progress {
   passes: theory.comparisons,
   chosen: survey.chosen_pass,
   trial_count: theory.bodies.size,
+  has_other_masses: not theory.others.masses.is_empty(),
+  beams: @beams,
   beacons_left: survey.current.beacons_left(),
   has_rival: if @is_worth_searching { @has_rival } else { none },
 }
