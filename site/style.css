@@ -107,6 +107,8 @@ body, .observatory { background: var(--space) }
 .matched { color: var(--matched) }
 .legend { font-size: 0.75rem }
 .legend::before { content: "● " }
+.evidence > header { flex-wrap: wrap }
+.other-paths { display: flex; align-items: center; gap: 0.4rem; font-size: 0.8rem }
 
 .pass-number {
   width: 1.6rem;

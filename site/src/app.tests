@@ -95,7 +95,7 @@ fn expect_room_for_text(tab: BrowserTab) {
   // The strip would grow for text that it had no room for, and so resize the canvas.
   expect strip.height < 132.0
 
-  for selector in ["html", ".coach *", ".passes"] {
+  for selector in ["html", ".coach *", ".evidence > header", ".passes"] {
     expect not tab.overflows_horizontally(css(selector))
   }
 
@@ -134,7 +134,10 @@ test "no text overlaps or is cut off in any window, with the longest names, advi
       tab.visit("/?cloud=deep-77")
       for speed in 11..=20 { send(tab, 90, 20, speed) }
       wait(6s)
-      for (x, y, mass) in [(20.0, 30.0, 7), (0.0, -70.0, 7), (0.0, 0.0, 5)] { place(tab, x, y, mass) }
+      for (x, y, mass) in [(20.0, 30.0, 7), (0.0, -70.0, 7), (0.0, 0.0, 5)] {
+        place(tab, x, y, mass)
+      }
+
       expect tab.has_text(css(".coach p"), "Allowing for your other masses, beacon 10 bent")
     }
     else => {

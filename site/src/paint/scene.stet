@@ -4,6 +4,7 @@ import ../rules/handles { Badge }
 import ../rules/layout { Layout }
 import ../rules/physics { Body }
 import ../state/coach
+import ../state/display
 import ../state/finale
 import ../state/survey
 import ../state/theory
@@ -50,7 +51,8 @@ fn draw_predictions(brush: Brush) {
   }
 
   for comparison in theory.comparisons {
-    predictions.draw(brush, comparison, survey.chosen_pass == comparison.pass.number)
+    is_chosen = survey.chosen_pass == comparison.pass.number
+    if is_chosen or display.shows_other_paths { predictions.draw(brush, comparison, is_chosen) }
   }
 }
 

@@ -1,17 +1,28 @@
 import widgets/shortcuts { Command }
 import ../rules/physics { Mass }
 import ../rules/vector { Vector }
+import ./display
 import ./gestures
 import ./survey
 import ./theory
 
-pub type Order = send | add | nudge(x: Int, y: Int) | weigh(Mass) | remove | undo | redo | let_go
+pub type Order =
+  | send
+  | add
+  | nudge(x: Int, y: Int)
+  | weigh(Mass)
+  | remove
+  | undo
+  | redo
+  | let_go
+  | toggle_paths
 
 // These are the ones that the help lists one by one.
 pub const listed: List<Command<Order>> = [
   Command { id: :send, label: "Send a beacon", keys: "s" },
   Command { id: :add, label: "Add a trial mass", keys: "a" },
   Command { id: :remove, label: "Remove the chosen mass", keys: "delete" },
+  Command { id: :toggle_paths, label: "Show or hide other paths", keys: "p" },
   Command { id: :undo, label: "Undo", keys: "mod+z" },
   Command { id: :redo, label: "Redo", keys: "mod+shift+z" },
   Command { id: :let_go, label: "Cancel a drag", keys: "escape" },
@@ -33,7 +44,7 @@ var listener = shortcuts.Listener()
 
 pub fn press(event: KeyEvent) {
   order = @listener.press(event, listed + unlisted + digits) else return
-  if event.repeat and order is :send | :add | :remove { return }
+  if event.repeat and order is :send | :add | :remove | :toggle_paths { return }
   match order {
     :send => survey.send_beacon()
     :add => _ = theory.add_near(Vector {})
@@ -43,5 +54,6 @@ pub fn press(event: KeyEvent) {
     :undo => theory.step_back()
     :redo => theory.step_forward()
     :let_go => gestures.cancel()
+    :toggle_paths => display.toggle_other_paths()
   }
 }

@@ -3,6 +3,7 @@ import fields
 import extra/data_table { column }
 import ../rules/physics { Launch, Outcome }
 import ../rules/reading { Comparison, bend }
+import ../state/display
 import ../state/survey
 import ../state/theory
 import ./wording { bearing_text, turn_text }
@@ -62,6 +63,15 @@ pub view PassLog() {
       <h2>"Evidence"</h2>
       <span class="legend seen">"seen"</span>
       <span class="legend predicted">"predicted"</span>
+      <label class="other-paths">
+        "Other paths"
+        <input
+          type="checkbox"
+          role="switch"
+          checked={display.shows_other_paths}
+          on.change={display.toggle_other_paths()}
+        />
+      </label>
     </header>
     <data_table.Table
       table={@table}
