@@ -96,15 +96,3 @@ pub fn Brush.glow(self, at: Vector, radius: F64, color: Str) {
   @pen.fill_style = light
   @pen.fill_rect(at.x - radius, at.y - radius, 2.0 * radius, 2.0 * radius)
 }
-
-// A glow that spreads this many degrees to each side of a bearing.
-pub fn Brush.beam(self, from: Vector, bearing: F64, spread: F64, length: F64, color: Str) {
-  angle = (bearing - 90.0).to_radians()
-  @pen.save()
-  @pen.begin_path()
-  @pen.move_to(from.x, from.y)
-  @pen.arc(from.x, from.y, length, angle - spread.to_radians(), angle + spread.to_radians())
-  @pen.clip()
-  @glow(from, length, color)
-  @pen.restore()
-}

@@ -1,6 +1,5 @@
 // The marks that beacons leave round the rim.
 import ../rules/handles { Badge, badge_point }
-import ../rules/hint { Hint }
 import ../rules/reading { Reading, afterglow_days, day_of_news }
 import ../rules/vector { Vector, toward }
 import ./brush { Brush }
@@ -27,16 +26,6 @@ pub fn draw_marks(brush: Brush, badge: Badge, is_chosen: Bool) {
 
   if is_chosen {
     brush.ring(badge.at, 12.0 * brush.pixel, colors.launcher, width: 1.5)
-  }
-}
-
-pub fn draw_hint(brush: Brush, hint: Hint, is_chosen: Bool) {
-  brush.faded(if is_chosen { 1.0 } else { 0.4 }, () => {
-    brush.beam(hint.corner, hint.pull, 17.0, 75.0, colors.seen)
-  })
-
-  if is_chosen {
-    for way in [hint.way_in, hint.way_out] { brush.line(way, "{colors.seen}88", dash: 1.0) }
   }
 }
 

@@ -9,6 +9,7 @@ import ../state/finale
 import ../state/survey
 import ../state/theory
 import ./backdrop
+import ./beams
 import ./brush { Brush }
 import ./dust
 import ./gale
@@ -45,11 +46,8 @@ pub fn draw(brush: Brush, texture: HTMLCanvasElement, seconds: F64) {
 }
 
 fn draw_predictions(brush: Brush) {
+  beams.draw(brush, coach.beams, survey.chosen_pass)
   tools.draw_grid(brush)
-  for beam in coach.beams {
-    passes.draw_hint(brush, beam.hint, survey.chosen_pass == beam.number)
-  }
-
   for comparison in theory.comparisons {
     is_chosen = survey.chosen_pass == comparison.pass.number
     if is_chosen or display.shows_other_paths { predictions.draw(brush, comparison, is_chosen) }

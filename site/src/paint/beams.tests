@@ -1,0 +1,62 @@
+import test_tabs { BrowserTab, wait }
+import ../helpers { color_at, open_game, send }
+import ../rules/cloud { Cloud, CloudId, Level }
+import ../rules/hint { hint_from }
+import ../rules/physics { Launch }
+import ../rules/vector { Vector, toward }
+
+with test_tabs
+
+fn green_at(tab: BrowserTab, point: Vector) -> Int { color_at(tab, point.x, point.y).g }
+
+test "a beam stops at the rim" {
+  tab = open_game(address: "/?cloud=deep-77")
+  tab.set_reduced_motion(true)
+
+  // This beacon's beam starts by the top of the rim, and points east across it.
+  (inside, outside) = (Vector { x: 22.0, y: -95.0 }, Vector { x: 27.0, y: -100.5 })
+  (dim, dark) = (green_at(tab, inside), color_at(tab, outside.x, outside.y))
+  send(tab, 270, 0, 18)
+  send(tab, 0, 10, 18)
+  wait(4s)
+  expect green_at(tab, inside) > dim + 30 and color_at(tab, outside.x, outside.y) == dark
+}
+
+// Returns a beacon whose beam lights the middle of the cloud, where the dust is brightest.
+fn beam_through_middle(id: CloudId) -> (Launch, Hint) {
+  planets = Cloud(id).planets
+  for bearing in 0..360 by 10 {
+    for angle in -60..=60 by 5 {
+      launch = Launch { bearing, angle, speed: 14 }
+      :emerged(exit) = planets.fly(launch).outcome else continue
+      hint = hint_from(launch, exit) else continue
+      if (hint.corner + toward(hint.pull) * 37.0).length() < 35.0 { return (launch, hint) }
+    }
+  }
+
+  panic("no beam lights the middle")
+}
+
+test "halfway along, a beam is still plain on every level's dust, whether or not it's chosen" {
+  set_time_limit(120s)
+  id = CloudId { level: each(Level.all), number: 3 }
+  (launch, hint) = beam_through_middle(id)
+  tab = open_game(address: "/?cloud={id.code()}")
+  tab.set_reduced_motion(true)
+  tab.press("p")
+  middle = hint.corner + toward(hint.pull) * 37.0
+  bare = green_at(tab, middle)
+  send(tab, launch.bearing, launch.angle, launch.speed)
+  wait(4s)
+  expect green_at(tab, middle) > bare + 40
+
+  // This one grazes the rim, far from the beam.
+  send(tab, launch.bearing, 70, 20)
+  wait(2s)
+  expect green_at(tab, middle) > bare + 10
+  across_edge = List.filled_by(9, step => {
+    green_at(tab, hint.corner + toward(hint.pull + 15.0 + 0.5 * F64(step)) * 37.0)
+  })
+
+  expect (across_edge.max() else 0) - (across_edge.min() else 0) > 60
+}
