@@ -5,7 +5,13 @@ import ../rules/vector { Vector, toward }
 import ./brush { Brush }
 import ./colors
 
-pub fn draw_marks(brush: Brush, badge: Badge, is_chosen: Bool) {
+// The numbers come after all the lines, so that no line crosses one.
+pub fn draw_marks(brush: Brush, badges: [Badge], chosen: Int?) {
+  for badge in badges { draw_lines(brush, badge) }
+  for badge in badges { draw_number(brush, badge, chosen == badge.pass.number) }
+}
+
+fn draw_lines(brush: Brush, badge: Badge) {
   pass = badge.pass
   (start, inward) = (pass.launch.start(), toward(pass.launch.heading()))
   tail = start - inward * (9.0 * brush.pixel)
@@ -14,14 +20,21 @@ pub fn draw_marks(brush: Brush, badge: Badge, is_chosen: Bool) {
     brush.arrow(tail, start, colors.seen, width: 1.2)
     brush.line([exit.at, elbow, badge.at], colors.seen, width: 2.0)
     brush.disc(exit.at, 4.0 * brush.pixel, colors.seen)
-    brush.disc(badge.at, 9.5 * brush.pixel, colors.seen)
-    brush.label("{pass.number}", badge.at, colors.ink)
   } else {
     brush.arrow(tail, start, colors.lost, width: 1.2)
     brush.line([tail, badge.at], colors.lost)
-    brush.disc(badge.at, 9.0 * brush.pixel, colors.ink)
+  }
+}
+
+fn draw_number(brush: Brush, badge: Badge, is_chosen: Bool) {
+  // A dark border sets the number apart from the lines that pass under it.
+  brush.disc(badge.at, 11.0 * brush.pixel, colors.ink)
+  if badge.pass.seen is some(:emerged(_)) {
+    brush.disc(badge.at, 9.5 * brush.pixel, colors.seen)
+    brush.label("{badge.pass.number}", badge.at, colors.ink)
+  } else {
     brush.ring(badge.at, 9.0 * brush.pixel, colors.lost, width: 1.5, dash: 2.0)
-    brush.label("{pass.number}", badge.at, colors.lost)
+    brush.label("{badge.pass.number}", badge.at, colors.lost)
   }
 
   if is_chosen {

@@ -92,10 +92,7 @@ fn draw_trials(brush: Brush) {
 }
 
 fn draw_evidence(brush: Brush, badges: [Badge]) {
-  for badge in badges {
-    passes.draw_marks(brush, badge, survey.chosen_pass == badge.pass.number)
-  }
-
+  passes.draw_marks(brush, badges, survey.chosen_pass)
   for voyage in survey.voyages {
     passes.draw_voyage(brush, survey.readings[voyage.number - 1], voyage.days)
   }
