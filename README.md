@@ -154,6 +154,8 @@ comes out. It's proved that no cloud can be made without passing that check.
 - The dotted white preview of the next beacon isn't a pass's path, so Other paths leaves it alone.
 - Two stars need a trial mass within a step of every planet, and none left over. One star needs that
   for any planet.
+- The grid's letters run along its top, and its numbers down its left. A cloud as small as a phone's
+  shows every other one, and one gives way to a beacon's number or the chosen mass's name.
 - Revealed planets are drawn larger than life, so a near miss can seem to graze one.
 - The wait for a beacon isn't saved, so a reload or a change from another tab ends it, and the other
   tabs show its outcome at once. That tells the player nothing more than waiting would.

@@ -1,7 +1,7 @@
 // Paints one frame from the page's state, back to front.
 import browser
 import ../rules/handles { Badge }
-import ../rules/layout { Layout }
+import ../rules/layout { Layout, Site }
 import ../rules/physics { Body }
 import ../state/coach
 import ../state/display
@@ -13,6 +13,7 @@ import ./beams
 import ./brush { Brush }
 import ./dust
 import ./gale
+import ./grid
 import ./passes
 import ./predictions
 import ./tools
@@ -21,6 +22,7 @@ import ./worlds { draw_true_path, draw_world }
 live revealed: Layout = survey.current.revealed_planets() else Layout {}
 live planets: List<Body> = @revealed.bodies()
 live true_flights = survey.current.launches().map(launch => @revealed.fly(launch))
+live named_site: Site? = theory.landing else theory.chosen
 
 // Where the next beacon would go, as far as the player knows.
 live preview = if survey.current.is_revealed {
@@ -34,7 +36,7 @@ pub fn draw(brush: Brush, texture: HTMLCanvasElement, seconds: F64) {
   backdrop.draw_stars(brush, seconds)
   badges = handles.badges(survey.readings, brush.pixel)
   backdrop.draw_rim(brush, badges)
-  brush.faded(1.0 - finale.cleared * 3.0, () => draw_predictions(brush))
+  brush.faded(1.0 - finale.cleared * 3.0, () => draw_predictions(brush, badges))
   if survey.current.refusal(survey.aim) is none | some(:dust_is_gone) {
     predictions.draw_flight(brush, @preview, "#ffffff80", 1.5, dash: 1.0)
   }
@@ -45,9 +47,11 @@ pub fn draw(brush: Brush, texture: HTMLCanvasElement, seconds: F64) {
   draw_evidence(brush, badges)
 }
 
-fn draw_predictions(brush: Brush) {
+fn draw_predictions(brush: Brush, badges: [Badge]) {
   beams.draw(brush, coach.beams, survey.chosen_pass)
-  tools.draw_grid(brush)
+  var other_text = badges.map(badge => badge.at)
+  if @named_site is some(site) { other_text.push(tools.name_point(site, brush.pixel)) }
+  grid.draw(brush, other_text)
   for comparison in theory.comparisons {
     is_chosen = survey.chosen_pass == comparison.pass.number
     if is_chosen or display.shows_other_paths { predictions.draw(brush, comparison, is_chosen) }
@@ -81,7 +85,7 @@ fn draw_trials(brush: Brush) {
     brush.faded(opacity, () => tools.draw_trial(brush, body, false))
   }
 
-  if (theory.landing else theory.chosen) is some(site) { tools.draw_site_name(brush, site) }
+  if @named_site is some(site) { tools.draw_site_name(brush, site) }
 
   // A mass that has been carried out of the cloud pulls on nothing, and is drawn faintly.
   chosen = theory.chosen_body else return

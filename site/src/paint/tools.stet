@@ -1,6 +1,6 @@
 // The things that the player moves.
 import ../rules/handles { arrow_tip, trial_radius }
-import ../rules/layout { Site, all_sites }
+import ../rules/layout { Site }
 import ../rules/physics { Body, Launch }
 import ../rules/vector { Vector }
 import ./brush { Brush }
@@ -15,10 +15,6 @@ pub fn draw_launcher(brush: Brush, aim: Launch) {
   brush.disc(start, 10.0 * brush.pixel, colors.ink)
   brush.ring(start, 10.0 * brush.pixel, colors.launcher, width: 2.5)
   brush.disc(start, 4.0 * brush.pixel, colors.launcher)
-}
-
-pub fn draw_grid(brush: Brush) {
-  for site in all_sites { brush.disc(site.point(), 1.1 * brush.pixel, "#ffffff38") }
 }
 
 pub fn draw_trial(brush: Brush, body: Body, is_chosen: Bool) {
@@ -41,6 +37,10 @@ pub fn draw_landing(brush: Brush, site: Site) {
   brush.ring(site.point(), 4.5, colors.launcher, dash: 2.0)
 }
 
+pub fn name_point(site: Site, pixel: F64) -> Vector {
+  site.point() - Vector { y: 4.0 + 17.0 * pixel }
+}
+
 pub fn draw_site_name(brush: Brush, site: Site) {
-  brush.label(site.name(), site.point() - Vector { y: 4.0 + 17.0 * brush.pixel }, colors.launcher)
+  brush.label(site.name(), name_point(site, brush.pixel), colors.launcher)
 }

@@ -35,7 +35,11 @@ pub fn site_at(x: Int, y: Int) -> Site? {
 pub fn Site.point(self) -> Vector { Vector { x: F64(@x), y: F64(@y) } * grid_spacing }
 
 // Columns run from A to O and rows from 1 to 15, so the middle is H8.
-pub fn Site.name(self) -> Text { "{Char(u8(@x + 7) + 'A')}{@y + 8}" }
+pub fn Site.name(self) -> Text { column_name(@x) + row_name(@y) }
+
+pub fn column_name(x: GridIndex) -> Text { "{Char(u8(x + 7) + 'A')}" }
+
+pub fn row_name(y: GridIndex) -> Text { "{y + 8}" }
 
 // Counts the steps between two sites, where a diagonal step counts as one.
 pub fn Site.steps_to(self, other: Site) -> Int { max((@x - other.x).abs(), (@y - other.y).abs()) }
