@@ -19,7 +19,8 @@ about six minutes on four cores.
 1. Drag the launcher round the rim, drag its arrow for the angle and speed, and send a beacon. After
    a gentle bend, a gold beam shows where the pull came from.
 2. Press the dust to place a trial mass, then drag it and choose how heavy it is. Its predicted
-   paths are blue, and turn green when they match the evidence.
+   paths are blue, and turn green when they match the evidence. Add another, and the beams allow for
+   the ones that you've placed.
 3. Blow the dust away, to see the planets and the paths that your beacons really took.
 
 There are four levels, with one to five planets. The **?** button has the rest, including the keys.

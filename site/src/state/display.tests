@@ -69,3 +69,16 @@ test "every true path is shown, whatever the switch says" {
   color = color_at(tab, -28.6, 33.5)
   expect color.a > 100 and color.r > color.b + 100
 }
+
+test "the help explains the beams, their limit, and the switch and its key" {
+  tab = open_game()
+  tab.click("How to play")
+  for words in [
+    "show where the chosen mass belongs, taking your other masses as right",
+    "If your other masses are wrong, or two planets are missing, a beam can point at nothing.",
+    "Turn off Other paths",
+    "Show or hide other paths",
+  ] {
+    expect tab.has_text(css(".help"), words)
+  }
+}

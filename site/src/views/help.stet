@@ -25,6 +25,14 @@ pub view Help(on.close) {
         "had got when the real beacon came out."
       </li>
       <li>
+        <b>"Follow the beams. "</b>
+        <span class="seen">"Gold beams"</span>
+        " show where the chosen mass belongs, taking your other masses as right. So add a mass for "
+        "the next planet, and drag it to where they meet. If your other masses are wrong, or two "
+        "planets are missing, a beam can point at nothing. Turn off Other paths to see the beams "
+        "with only the chosen beacon's path."
+      </li>
+      <li>
         <b>"Blow the dust away. "</b>
         "A path turns "
         <span class="matched">"green"</span>
@@ -33,9 +41,8 @@ pub view Help(on.close) {
       </li>
     </ol>
     <p>
-      "Start with fast beacons from several sides, and find the heaviest planet first. Pulls add "
-      "up, so a beam may point between two planets. Watch the fit rise as you drag. "
-      "The arrow keys move the chosen mass, and 1 to 9 set how heavy it is."
+      "Start with fast beacons from several sides, and find the heaviest planet first. Watch the "
+      "fit rise as you drag. The arrow keys move the chosen mass, and 1 to 9 set how heavy it is."
     </p>
     <shortcuts.Sheet commands={keyboard.listed}/>
     <footer><button class="primary" on.click={on.close()}>"Got it"</button></footer>
