@@ -22,6 +22,16 @@ test "a beam stops at the rim" {
   expect green_at(tab, inside) > dim + 30 and color_at(tab, outside.x, outside.y) == dark
 }
 
+test "a beam reaches 75 units or the rim, whichever is nearer" (bearing: u8, pull: u8) {
+  corner = toward(F64(bearing) * 1.5) * each(0.0, 40.0, 99.9)
+  hint = Hint { way_in: [], corner, way_out: [], turn: 5.0, pull: F64(pull) * 1.5 }
+  for degrees in -17..=17 {
+    end = ray_end(hint, degrees)
+    expect (end - corner).dot(toward(hint.pull)) > 0.0
+    expect max(end.length() - 100.0, end.distance_to(corner) - 75.0).abs() < 1e-6
+  }
+}
+
 // Returns a beacon whose beam lights the middle of the cloud, where the dust is brightest.
 fn beam_through_middle(id: CloudId) -> (Launch, Hint) {
   planets = Cloud(id).planets

@@ -15,9 +15,13 @@ pub fn possible_beams(others: Layout, passes: [Reading]) -> List<Beam> {
   })
 }
 
+pub fn matched_numbers(passes: [Comparison]) -> List<Int> {
+  passes.filter(it => it.fit() == 100).map(it => it.pass.number)
+}
+
 // A pass that the whole guess matches has nothing left to point at.
-pub fn unmatched(beams: [Beam], passes: [Comparison]) -> List<Beam> {
-  beams.filter(beam => not passes.any(it => it.pass.number == beam.number and it.fit() == 100))
+pub fn unmatched(beams: [Beam], matched: [Int]) -> List<Beam> {
+  beams.filter(beam => not matched.has(beam.number))
 }
 
 // Returns the beam with the largest turn, or the lowest number in a tie. Turns are compared as the

@@ -25,7 +25,7 @@ test sharpest_of {
 
 // At the start, each of these is in just that beacon's beam, and clear of the grid's dots and the
 // paths.
-const probes = [(1, 34.0, -33.0), (2, 45.0, -14.0), (5, 15.0, 3.0)]
+const probes = [(1, 35.0, -44.0), (2, 45.0, -14.0), (5, 15.0, 3.0)]
 
 fn probe_colors(tab: BrowserTab) -> List<TestColor> {
   tab.set_reduced_motion(true)

@@ -11,7 +11,8 @@ live is_worth_searching = theory.fit == 100 and theory.bodies == theory.trials.b
 
 // A drag changes neither the other masses nor the readings, so it flies no legs.
 live possible_beams: List<Beam> = beam.possible_beams(theory.others, survey.readings)
-pub live beams: List<Beam> = beam.unmatched(@possible_beams, theory.comparisons)
+live matched: List<Int> = beam.matched_numbers(theory.comparisons)
+pub live beams: List<Beam> = beam.unmatched(@possible_beams, @matched)
 
 pub live progress = Progress {
   level: survey.current.id().level,
