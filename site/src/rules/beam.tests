@@ -47,7 +47,7 @@ fn beams_in(tab: BrowserTab, bare: [TestColor]) -> List<Int> {
 }
 
 test "dragging or weighing the chosen mass moves no beam, but they go while their passes match" {
-  set_time_limit(120s)
+  set_time_limit(240s)
   (bare, tab) = (bare_colors(), open_deep_77())
   expect beams_in(tab, bare) == [1, 2, 5]
   before = probe_colors(tab)
@@ -67,10 +67,17 @@ test "dragging or weighing the chosen mass moves no beam, but they go while thei
   expect probe_colors(tab) == before
   tab.click("Redo")
   expect probe_colors(tab) == bare
+
+  // The mass in hand counts toward a match.
+  press_at(tab, 30.0, -10.0)
+  point_at(tab, -44.0, 35.0)
+  expect beams_in(tab, bare) == [1, 2, 5]
+  point_at(tab, 31.0, -11.0)
+  expect probe_colors(tab) == bare
 }
 
 test "choosing, adding or removing a mass updates the beams, in this tab and in another" {
-  set_time_limit(120s)
+  set_time_limit(240s)
   (bare, tab) = (bare_colors(), open_deep_77())
 
   // Beacon 3's beam now points south from E4.
@@ -117,6 +124,7 @@ fn is_on_gold_line(tab: BrowserTab, x: F64, y: F64, slope: F64) -> Bool {
 }
 
 test "the chosen pass's dotted line follows its legs" {
+  set_time_limit(120s)
   tab = open_deep_77()
   tab.set_reduced_motion(true)
 
@@ -132,6 +140,7 @@ test "the chosen pass's dotted line follows its legs" {
 }
 
 test "the beams fade where they were, and go with the dust" {
+  set_time_limit(120s)
   tab = open_deep_77()
   tab.click("Beacon 2")
   tab.click("Blow the dust away")

@@ -1,8 +1,8 @@
 // Where a pass says that a missing mass is. It's worked out from the launch, the exit and the
 // player's other masses alone.
 import ./crossing { crossings }
-import ./layout { Layout }
-import ./physics { Exit, Launch, cloud_radius }
+import ./layout { Layout, Site }
+import ./physics { Exit, Launch, Mass, cloud_radius }
 import ./reading { bend }
 import ./vector { Vector, toward, turn_between }
 
@@ -36,12 +36,18 @@ pub fn hint_from(launch: Launch, exit: Exit) -> Hint? {
 }
 
 pub fn hint_allowing_for(others: Layout, launch: Launch, exit: Exit) -> Hint? {
+  claim if others.masses.is_empty() { identical(result, hint_from(launch, exit)) }
+
   if others.masses.is_empty() { return hint_from(launch, exit) }
   hint_between(others.fly(launch).path, others.fly_back(exit).path.reversed())
 }
 
 // Both legs run the way that the beacon went, and end at the rim, so any crossing is in the cloud.
 fn hint_between(inward: [Vector], outward: [Vector]) -> Hint? {
+  claim if result is some(hint) {
+    crossings(inward, outward).size == 1 and 2.0 <= hint.turn.abs() <= 50.0
+  }
+
   [(leaving, joining)] = crossings(inward, outward) else return none
   (before, after) = (leaving.heading_on(inward), joining.heading_on(outward))
   turn = turn_between(before, after)
@@ -54,4 +60,24 @@ fn hint_between(inward: [Vector], outward: [Vector]) -> Hint? {
     turn,
     pull: (toward(after) - toward(before)).bearing(),
   }
+}
+
+// Wherever the chosen mass is put, and whatever it's made to weigh, a pass keeps the same hint.
+pub proof fn the_chosen_mass_moves_no_hint(
+  trials: Layout,
+  from: Site,
+  to: Site,
+  mass: Mass,
+  launch: Launch,
+  exit: Exit,
+) {
+  require trials.masses.has(from) and (to == from or not trials.masses.has(to))
+
+  spec before = trials.without(from)
+  spec after = trials.with_move(from, to).with_mass(to, mass).without(to)
+  claim if hint_allowing_for(before, launch, exit) returns hint {
+    if hint_allowing_for(after, launch, exit) returns later { identical(later, hint) }
+  }
+
+  layout.equal_layouts_have_the_same_bodies(before, after, layout.all_sites)
 }

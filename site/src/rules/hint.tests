@@ -133,3 +133,20 @@ test "with no other masses, the hint is the straight one" (launch: Launch) {
   :emerged(exit) = layout_of([(-5, 2, 6)]).fly(launch).outcome else return
   expect hint_allowing_for(Layout {}, launch, exit) == hint_from(launch, exit)
 }
+
+test "with only the lightest planet left in Deep dust, 95% of fast passes' beams cover it" {
+  var beams = 0, covering = 0
+  for number in 1..=40 {
+    planets = Cloud(CloudId { level: :deep, number }).planets
+    lightest = planets.masses.keys().min_by(site => planets.masses[site]) else panic("no planets")
+    for index in 0..24 {
+      launch = Launch { bearing: 15 * index, angle: index * 37 % 80 - 40, speed: 14 + index % 7 }
+      :emerged(exit) = planets.fly(launch).outcome else continue
+      hint = hint_allowing_for(planets.without(lightest), launch, exit) else continue
+      beams += 1
+      if covers(hint, lightest.point()) { covering += 1 }
+    }
+  }
+
+  expect beams > 300 and covering * 100 >= beams * 95
+}
