@@ -107,6 +107,12 @@ return. That the page gives them the right values, and shows their answers, is o
 - The page blows the dust away only after it has found a guess ready, or the player has said yes to
   a question. That it's the same guess, and the right question, is only tested.
 - Moving a trial mass to another site never loses or copies one, or changes any other.
+- A beam is worked out from its pass's launch and exit and the other masses, and nothing else. So it
+  stays the same wherever the chosen mass is put and whatever that weighs. A pass that's lost, still
+  inside or matched has none, and no other pass's beam is dropped. That the page leaves out the
+  right mass, and where a beam lies, are only tested.
+- With other masses, a beam needs the search to find just one crossing, with a turn of 2° to 50°.
+  That the search finds every crossing, and that such a crossing gets a beam, are only tested.
 
 **Refused by the compiler.** Private fields and the `only` lines in package.stet stop the views and
 the painting from making a cloud out of its id, peeking through a spare survey, reading an outcome
@@ -130,13 +136,21 @@ comes out. It's proved that no cloud can be made without passing that check.
   differs, and in one cloud the pixels over each planet and along a true path are bare, opaque dust.
   The advice, the button and its question treat the right guess like a wrong one: with no evidence,
   with a rival, and when it's ready.
-- The log's figures, the main marks on the canvas, the hints, the advice and the verdict's wording.
+- Where the beams lie, against figures from a separate program. Crossings are compared with a search
+  of every pair of steps, and a beacon that's flown backward has to get back to its launch. In 40
+  Deep dust clouds with only the lightest planet left, 95% of fast passes' beams cover it.
+- That beams stop at the rim and stand out on each level's dust, the grid's labels, that no line
+  crosses a beacon's number, and the Other paths switch.
+- The log's figures, the main marks on the canvas, the advice and the verdict's wording.
   For a matching guess, the advice, the button and its question are compared with a plain model, on
   drawn surveys of every level.
 - The guess that's judged is the one on show, since a mass in hand is put down first.
 - Dragging, interrupted gestures, double clicks, keys, undo, saving, two tabs and links.
 - The masthead is clear of the rim's numbers, and the advice strip and the log hold their text.
   That's measured in sixteen windows from 320 pixels wide, with Chromium's default fonts.
+
+**Measured by hand.** A drag flies no legs, so with six masses and 24 slow beacons it's as smooth as
+it was before the beams allowed for other masses. No test would notice if that changed.
 
 ## Choices where the brief was silent
 
