@@ -37,6 +37,10 @@ pub fn hint_from(launch: Launch, exit: Exit) -> Hint? {
 
 pub fn hint_allowing_for(others: Layout, launch: Launch, exit: Exit) -> Hint? {
   claim if others.masses.is_empty() { identical(result, hint_from(launch, exit)) }
+  claim if not others.masses.is_empty() and result is some(hint) {
+    crossings(others.fly(launch).path, others.fly_back(exit).path.reversed()).size == 1
+      and 2.0 <= hint.turn.abs() <= 50.0
+  }
 
   if others.masses.is_empty() { return hint_from(launch, exit) }
   hint_between(others.fly(launch).path, others.fly_back(exit).path.reversed())
@@ -44,10 +48,6 @@ pub fn hint_allowing_for(others: Layout, launch: Launch, exit: Exit) -> Hint? {
 
 // Both legs run the way that the beacon went, and end at the rim, so any crossing is in the cloud.
 fn hint_between(inward: [Vector], outward: [Vector]) -> Hint? {
-  claim if result is some(hint) {
-    crossings(inward, outward).size == 1 and 2.0 <= hint.turn.abs() <= 50.0
-  }
-
   [(leaving, joining)] = crossings(inward, outward) else return none
   (before, after) = (leaving.heading_on(inward), joining.heading_on(outward))
   turn = turn_between(before, after)

@@ -134,6 +134,14 @@ test "with no other masses, the hint is the straight one" (launch: Launch) {
   expect hint_allowing_for(Layout {}, launch, exit) == hint_from(launch, exit)
 }
 
+test "the first cloud's first beam starts nearest C8, and covers C10" {
+  launch = Launch { bearing: 270, angle: 0, speed: 16 }
+  :emerged(exit) = layout_of([(-5, 2, 6)]).fly(launch).outcome else panic("the beacon was lost")
+  hint = hint_allowing_for(Layout {}, launch, exit) else panic("it has no beam")
+  expect Layout {}.nearest_free_site(hint.corner)?.name() == "C8"
+  expect covers(hint, Vector { x: -50.0, y: 20.0 })
+}
+
 test "with only the lightest planet left in Deep dust, 95% of fast passes' beams cover it" {
   var beams = 0, covering = 0
   for number in 1..=40 {
