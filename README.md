@@ -43,14 +43,34 @@ crossing, points to the inside of the turn, and stops at the rim. The chosen pas
 follows its legs, and the advice gives its turn. If it has no beam, the advice names the beacon
 whose beam has the largest turn, or the lowest number in a tie.
 
-A pass that's lost, still inside, or matched by the whole guess has no beam. So moving or weighing
-the chosen mass can put a beam out, but never moves one.
+A pass that's lost, still inside, set aside, or matched by the whole guess has no beam. So moving or
+weighing the chosen mass can put a beam out, but never moves one.
 
 **A beam can point at nothing,** if your other masses are wrong, or two planets are missing.
 
 If the paths bury the beams, turn off **Other paths**, or press P. Then only the chosen pass has its
 predicted path and red arc. The switch is on when the page loads, isn't saved or undone, stays as
 it's set for a new cloud, and doesn't affect the true paths.
+
+## Setting a pass aside
+
+To put a confusing pass out of the way, use the **Set aside** toggle in its row of the log, or press
+X for the chosen pass. Either one brings it back too, and neither changes which pass is chosen. A
+beacon that's still inside can't be set aside. While a pass is set aside:
+
+- it has no predicted path, red arc, beam or dotted gold line, even when it's chosen;
+- its number on the rim and its row are dimmed, but it can still be chosen, and the row's figures
+  and fit still follow your guess;
+- the gauge leaves it out, as in "1 of 6 matched, 1 set aside". If every pass with news is set
+  aside, the bar is empty and the figure reads "No passes in use";
+- the advice never says to try it, and says "Beacon 7 is set aside." in place of its report on it.
+
+Nothing is lost: once it's back, all is as if it had never been set aside. It never changes a pass's
+figures or fit, where another's beam lies, the beacons left or the verdict.
+
+Which passes are set aside is saved with the survey, and Undo and Redo leave it alone. A new cloud
+or an old save starts with none. Once the dust is gone, every pass is back, and none can be set
+aside.
 
 ## When a guess is ready
 
@@ -66,7 +86,8 @@ A guess is *ready* when:
 - and it has no rival.
 
 Only then does the advice say to blow the dust away, and only then is the button green, with no
-question.
+question. A pass that's set aside still counts for all of this, so the gauge can read 100% for a
+guess that isn't ready.
 
 **A ready guess can still be wrong.** A guess that's further off can still fit, such as one with a
 mass two steps away or with two masses changed, and nothing looks for those.
