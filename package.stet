@@ -10,7 +10,7 @@ limits site
 
   // A new way to ask a survey something is closed until it's listed here. Before you list one, add
   // it to the proof `only_the_news_depends_on_the_planets`.
-  only site/src/rules/game may use site/src/rules/game.stet except site/src/rules/game.beacon_supply, site/src/rules/game.Game.new, site/src/rules/game.Game.id, site/src/rules/game.Game.launches, site/src/rules/game.Game.beacons_left, site/src/rules/game.Game.refusal, site/src/rules/game.Game.awaited, site/src/rules/game.Game.unfinished, site/src/rules/game.Game.readings, site/src/rules/game.Game.revealed_planets, site/src/rules/game.Game.send, site/src/rules/game.Game.arrange, site/src/rules/game.Game.blow_dust_away
+  only site/src/rules/game may use site/src/rules/game.stet except site/src/rules/game.beacon_supply, site/src/rules/game.Game.new, site/src/rules/game.Game.id, site/src/rules/game.Game.launches, site/src/rules/game.Game.beacons_left, site/src/rules/game.Game.refusal, site/src/rules/game.Game.awaited, site/src/rules/game.Game.unfinished, site/src/rules/game.Game.readings, site/src/rules/game.Game.revealed_planets, site/src/rules/game.Game.send, site/src/rules/game.Game.arrange, site/src/rules/game.Game.can_set_aside, site/src/rules/game.Game.toggle_aside, site/src/rules/game.Game.blow_dust_away
 
   // Nor may it peek by making a spare survey, and then revealing that or sending beacons through it.
   only site/src/state/survey, site/src/rules/notebook may use site/src/rules/game.Game.blow_dust_away

@@ -26,6 +26,7 @@ pub type Game {
   cloud: Cloud,
   passes: List<Pass> = [],
   pub readonly trials: Layout = Layout {},
+  pub readonly set_aside: Set<Int> = Set(),
   pub readonly is_revealed: Bool = false,
 }
   // The evidence is always what the hidden planets really do to each beacon.
@@ -34,9 +35,12 @@ pub type Game {
   }
   claim @passes.size <= beacon_supply(@cloud.id.level)
   claim @trials.masses.size <= 6
+  // Passes are set aside by their numbers, and only while the dust is there.
+  claim every number in @set_aside { 1 <= number <= @passes.size and not @is_revealed }
 
 pub fn Game.new(id: CloudId) -> Game {
   claim result.id() == id and result.passes.is_empty() and not result.is_revealed
+  claim result.set_aside.is_empty()
 
   Game { cloud: Cloud(id) }
 }
@@ -128,9 +132,33 @@ pub fn Game.arrange(edit self, trials: Layout) {
   if not @is_revealed and trials.masses.size <= most_trials { @trials = trials }
 }
 
-pub fn Game.blow_dust_away(edit self) {
-  claim identical(self, Game { ..old self, is_revealed: true })
+pub fn Game.can_set_aside(self, number: Int, awaited: [Int]) -> Bool {
+  1 <= number <= @passes.size and not awaited.has(number) and not @is_revealed
+}
 
+// Sets a pass aside if it can be, or brings it back.
+pub fn Game.toggle_aside(edit self, number: Int, awaited: [Int]) {
+  claim identical(self, Game { ..old self, set_aside: @set_aside })
+  claim every other: Int {
+    if other != number { @set_aside.has(other) == (old @set_aside).has(other) }
+  }
+
+  spec has_news = 1 <= number <= old @passes.size and not awaited.has(number)
+  claim @set_aside.has(number)
+    == (has_news and not @is_revealed and not (old @set_aside).has(number))
+
+  if @set_aside.has(number) {
+    @set_aside.swap_remove(number)
+  } else if @can_set_aside(number, awaited) {
+    @set_aside.add(number)
+  }
+}
+
+pub fn Game.blow_dust_away(edit self) {
+  claim identical(self, Game { ..old self, set_aside: @set_aside, is_revealed: true })
+  claim @set_aside.is_empty()
+
+  @set_aside.clear()
   @is_revealed = true
 }
 
@@ -203,6 +231,7 @@ pub proof fn only_the_news_depends_on_the_planets(
   other: Game,
   voyages: [Voyage],
   aim: Launch,
+  number: Int,
 ) {
   require not one.is_revealed and not other.is_revealed
   require one.id().level == other.id().level and one.launches() == other.launches()
@@ -217,6 +246,8 @@ pub proof fn only_the_news_depends_on_the_planets(
   claim identical(one.readings(one.awaited(voyages)), other.readings(other.awaited(voyages)))
   claim one.refusal(aim) == other.refusal(aim) and one.beacons_left() == other.beacons_left()
   claim one.revealed_planets() == other.revealed_planets()
+  claim one.can_set_aside(number, one.awaited(voyages))
+    == other.can_set_aside(number, other.awaited(voyages))
 
   waits_agree(one, other, voyages)
 }

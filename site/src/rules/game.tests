@@ -32,3 +32,18 @@ test "the right guess scores 100 on any pass" (id: CloudId, launch: Launch) {
   game.arrange(layout_of(planets.reversed()))
   expect fit(game.passes[0].outcome, game.trials.fly(launch).outcome) == 100
 }
+
+test "only a pass with news can be set aside, and only until the dust is gone" {
+  var game = Game(first_light)
+  for bearing in 0..3 { expect game.send(Launch { bearing, angle: 0, speed: 20 }) }
+  before = copy game
+  for number in 0..=4 { game.toggle_aside(number, [2]) }
+  expect game.set_aside == Set.of([1, 3])
+  for number in [1, 3] { game.toggle_aside(number, [2]) }
+  expect game == before
+
+  game.toggle_aside(1, [])
+  game.blow_dust_away()
+  game.toggle_aside(3, [])
+  expect game.set_aside.is_empty()
+}

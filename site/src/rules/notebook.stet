@@ -13,6 +13,7 @@ pub data Notebook {
   id: CloudId,
   launches: List<Launch> = [],
   trials: List<Trial> = [],
+  set_aside: List<Int> = [],
   is_revealed: Bool = false,
 }
 
@@ -23,6 +24,7 @@ pub fn Notebook.new(survey: Game) -> Notebook {
     id: survey.id(),
     launches: survey.launches(),
     trials: survey.trials.masses.map((site, mass) => Trial { site, mass }),
+    set_aside: survey.set_aside.keys().sorted(),
     is_revealed: survey.is_revealed,
   }
 }
@@ -38,6 +40,7 @@ pub fn Notebook.replay(self) -> Game {
     survey.arrange(survey.trials.with_mass(trial.site, trial.mass))
   }
 
+  for number in Set.of(@set_aside) { survey.toggle_aside(number, []) }
   if @is_revealed { survey.blow_dust_away() }
   survey
 }
