@@ -182,7 +182,9 @@ body, .observatory { background: var(--space) }
 .coach > button { flex: none; height: 2.6rem }
 .gale.ready { background: var(--matched); color: var(--space); box-shadow: 0 0 1.4rem #8dffb866 }
 .gauge { flex: none; display: grid; gap: 0.15rem; width: 7.5rem; color: var(--gauge) }
-.gauge small { color: var(--muted-foreground); white-space: nowrap }
+.gauge :is(b, span) { white-space: nowrap }
+.gauge small { color: var(--muted-foreground) }
+.gauge small:has(span) { line-height: 1.1 }
 .gauge-track { height: 5px; border-radius: 3px; overflow: hidden; background: var(--rule) }
 .gauge-track div { height: 100%; background: var(--gauge); transition: width 0.12s }
 
@@ -247,6 +249,7 @@ dialog.help { width: min(40rem, 100vw - 2rem); max-width: none }
   }
 
   .gauge { flex: 1 0 6.75rem; max-width: 7.5rem }
+  .gauge b { font-size: 0.83rem }
 }
 
 /* On a phone the cloud stays in view while the controls scroll under it. */

@@ -1,7 +1,10 @@
+import json
 import test_tabs { BoundingBox, BrowserTab, css, wait }
 import ./helpers { color_at, open_game, place, send }
 import ./rules/camera { Camera }
-import ./rules/physics { cloud_radius }
+import ./rules/cloud { Cloud, CloudId }
+import ./rules/notebook { Notebook, Trial }
+import ./rules/physics { Launch, cloud_radius }
 import ./rules/vector { Vector }
 
 with test_tabs
@@ -114,10 +117,21 @@ fn expect_room_for_text(tab: BrowserTab) {
   }
 }
 
+// The guess is the right one, so every pass matches.
+fn load_24_passes(tab: BrowserTab, aside_count: Int) {
+  id = CloudId { level: :deep, number: 77 }
+  tab.store(:local, "survey", json.encode(Notebook {
+    id,
+    trials: Cloud(id).planets.masses.map((site, mass) => Trial { site, mass }),
+    launches: List.filled_by(24, index => Launch { bearing: 200 + index, angle: 70, speed: 20 }),
+    set_aside: List.filled_by(aside_count, index => index + 1),
+  }))
+}
+
 test "no text overlaps or is cut off in any window, with the longest names, advice and figures" {
-  set_time_limit(240s)
+  set_time_limit(480s)
   tab = open_game(address: "/?cloud=spark-99999")
-  match each(0..5) {
+  match each(0..7) {
     0 => expect tab.is_visible("No evidence yet")
     1 => {
       send(tab, 300, 70, 20)
@@ -139,6 +153,14 @@ test "no text overlaps or is cut off in any window, with the longest names, advi
       }
 
       expect tab.has_text(css(".coach p"), "Allowing for your other masses, beacon 10 bent")
+    }
+    4 => {
+      load_24_passes(tab, 24)
+      expect tab.is_visible("No passes in use")
+    }
+    5 => {
+      load_24_passes(tab, 10)
+      expect tab.is_visible("14 of 14 matched, 10 set aside")
     }
     else => {
       tab.visit("/?cloud=deep-99999")

@@ -16,6 +16,7 @@ pub type Order =
   | redo
   | let_go
   | toggle_paths
+  | toggle_aside
 
 // These are the ones that the help lists one by one.
 pub const listed: List<Command<Order>> = [
@@ -23,6 +24,7 @@ pub const listed: List<Command<Order>> = [
   Command { id: :add, label: "Add a trial mass", keys: "a" },
   Command { id: :remove, label: "Remove the chosen mass", keys: "delete" },
   Command { id: :toggle_paths, label: "Show or hide other paths", keys: "p" },
+  Command { id: :toggle_aside, label: "Set the chosen pass aside, or bring it back", keys: "x" },
   Command { id: :undo, label: "Undo", keys: "mod+z" },
   Command { id: :redo, label: "Redo", keys: "mod+shift+z" },
   Command { id: :let_go, label: "Cancel a drag", keys: "escape" },
@@ -44,7 +46,7 @@ var listener = shortcuts.Listener()
 
 pub fn press(event: KeyEvent) {
   order = @listener.press(event, listed + unlisted + digits) else return
-  if event.repeat and order is :send | :add | :remove | :toggle_paths { return }
+  if event.repeat and order is :send | :add | :remove | :toggle_paths | :toggle_aside { return }
   match order {
     :send => survey.send_beacon()
     :add => _ = theory.add_near(Vector {})
@@ -55,5 +57,6 @@ pub fn press(event: KeyEvent) {
     :redo => theory.step_forward()
     :let_go => gestures.cancel()
     :toggle_paths => display.toggle_other_paths()
+    :toggle_aside => if survey.chosen_pass is some(number) { survey.toggle_aside(number) }
   }
 }

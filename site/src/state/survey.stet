@@ -21,6 +21,7 @@ pub var chosen_pass: Int? = none
 live awaited: List<Int> = @current.awaited(@voyages)
 
 pub live readings: List<Reading> = @current.readings(@awaited)
+pub live set_aside: Set<Int> = @current.set_aside
 
 pub fn open(opened: Game) {
   @voyages = []
@@ -33,6 +34,8 @@ pub fn open(opened: Game) {
 pub fn set_aim(launch: Launch) { @aim = launch }
 
 pub fn choose_pass(number: Int) { @chosen_pass = number }
+
+pub fn toggle_aside(number: Int) { @current.toggle_aside(number, copy @awaited) }
 
 pub fn arrange(trials: Layout) { @current.arrange(trials) }
 

@@ -2,6 +2,7 @@
 import extra/undo
 import ../rules/evidence { overall_fit }
 import ../rules/game { most_trials }
+import ../rules/gauge { Gauge }
 import ../rules/guess { Guess, Hold }
 import ../rules/layout { Layout, Site, site_at }
 import ../rules/physics { Body, Mass }
@@ -53,8 +54,10 @@ pub live chosen_body: Body? = place_chosen()
 pub live current = Guess(@trials, @hold)
 pub live bodies: List<Body> = @current.bodies
 pub live comparisons: List<Comparison> = @current.compare(survey.readings)
-pub live fits = @comparisons.filter_map(comparison => comparison.fit())
-pub live fit = overall_fit(@fits)
+pub live gauge = Gauge(@comparisons, survey.set_aside)
+
+// Unlike the gauge, this counts the passes that are set aside, since they're still evidence.
+pub live fit = overall_fit(@comparisons.filter_map(comparison => comparison.fit()))
 
 fn place_chosen() -> Body? {
   site = try @chosen

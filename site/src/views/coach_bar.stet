@@ -1,5 +1,6 @@
 // The strip under the cloud.
 import icons { Icon }
+import ../rules/gauge { Gauge }
 import ../state/coach
 import ../state/finale
 import ../state/session
@@ -7,14 +8,8 @@ import ../state/survey
 import ../state/theory
 
 pub view CoachBar() {
-  <div class="coach" class.solved={theory.fit == 100}>
-    <div class="gauge">
-      <b>
-        if theory.fits.is_empty() { "No evidence yet" } else { "{theory.fit}% fit" }
-      </b>
-      <div class="gauge-track"><div style.width="{theory.fit}%"></div></div>
-      <small>"{theory.fits.count(fit => fit == 100)} of {theory.fits.size} matched"</small>
-    </div>
+  <div class="coach" class.solved={theory.gauge.fit == 100}>
+    <FitGauge gauge={theory.gauge} aside_count={survey.set_aside.size}/>
     if survey.current.is_revealed {
       <p>"The gold paths are where your beacons really flew."</p>
       // It waits for the gale, or a double click would skip the whole finale.
@@ -35,5 +30,24 @@ pub view CoachBar() {
         <Icon name={icons.wind}/>"Blow the dust away"
       </button>
     }
+  </div>
+}
+
+view FitGauge(gauge: Gauge, aside_count: Int) {
+  <div class="gauge">
+    <b>
+      if gauge.in_use > 0 {
+        "{gauge.fit}% fit"
+      } else if aside_count > 0 {
+        "No passes in use"
+      } else {
+        "No evidence yet"
+      }
+    </b>
+    <div class="gauge-track"><div style.width="{gauge.fit}%"></div></div>
+    <small>
+      "{gauge.matched} of {gauge.in_use} matched"
+      if aside_count > 0 { ", " <span>"{aside_count} set aside"</span> }
+    </small>
   </div>
 }

@@ -1,0 +1,19 @@
+// How well a guess fits the passes that are in use, which have news and aren't set aside.
+import ./evidence { overall_fit }
+import ./reading { Comparison }
+
+pub data Gauge { fit: Int, matched: Int, in_use: Int }
+
+spec fn is_in_use(comparison: Comparison, set_aside: Set<Int>) -> Bool {
+  comparison.pass.seen is not none and not set_aside.has(comparison.pass.number)
+}
+
+pub fn Gauge.new(passes: [Comparison], set_aside: Set<Int>) -> Gauge {
+  claim result.in_use == passes.count(it => is_in_use(it, set_aside))
+  claim result.matched == passes.count(it => is_in_use(it, set_aside) and it.fit() == 100)
+  claim (result.fit == 100) == (result.in_use > 0 and result.matched == result.in_use)
+  claim if result.in_use == 0 { result.fit == 0 }
+
+  fits = passes.filter_map(it => if set_aside.has(it.pass.number) { none } else { it.fit() })
+  Gauge { fit: overall_fit(fits), matched: fits.count(fit => fit == 100), in_use: fits.size }
+}
