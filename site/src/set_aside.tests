@@ -1,6 +1,10 @@
 // Setting a pass aside, across the whole page.
-import test_tabs { BrowserTab, css, wait }
-import ./helpers { open_deep_77, open_game, place, press_at, release_at, send, trials_of }
+import test_tabs { BrowserTab, TestColor, css, wait }
+import ./helpers {
+  color_at, gold, layout_of, open_deep_77, open_game, pixel_of, place, press_at, red, release_at,
+  send, trials_of,
+}
+import ./rules/physics { Launch }
 
 with test_tabs
 
@@ -20,16 +24,71 @@ fn bar_of(tab: BrowserTab) -> Text? { tab.attribute(css(".gauge-track div"), "st
 
 fn chosen_in(tab: BrowserTab) -> List<Text> { tab.texts(css(".chosen .pass-number")) }
 
+fn advice_in(tab: BrowserTab) -> Text { tab.texts(css(".coach p")).join("") }
+
 fn drag_to_k7(tab: BrowserTab) {
   press_at(tab, 0.0, 0.0)
   release_at(tab, 30.0, -10.0)
   expect trials_of(tab).has("5 at K7")
 }
 
+fn toggle(tab: BrowserTab, numbers: [Int]) {
+  for number in numbers {
+    tab.click("Beacon {number}")
+    tab.press("x")
+  }
+}
+
+fn colors_at(tab: BrowserTab, points: [(F64, F64)]) -> List<TestColor> {
+  wait(300ms)
+  (left, top) = pixel_of(tab, 0.0, 0.0)
+  scale = pixel_of(tab, 1.0, 0.0).0 - left
+  points.map(((x, y)) => tab.color_at(css("canvas"), left + x * scale, top + y * scale))
+}
+
+// This is the same cloud with the same masses, and no beacons. The preview only grazes the rim.
+fn open_bare() -> BrowserTab {
+  tab = open_game(address: "/?cloud=deep-77", browser: "bare")
+  tab.set_reduced_motion(true)
+  tab.type("Angle", "70")
+  for (x, y, mass) in [(20.0, 30.0, 7), (0.0, -70.0, 7), (-30.0, -40.0, 5), (0.0, 0.0, 5)] {
+    place(tab, x, y, mass)
+  }
+
+  tab
+}
+
+const launches = [
+  (270, 0, 18), (0, 10, 18), (90, 20, 20), (180, -15, 19), (135, 25, 20), (225, -30, 20),
+  (90, -30, 8),
+].map(((bearing, angle, speed)) => Launch { bearing, angle, speed })
+
+// Returns the beacons whose predicted paths are drawn, going by a stretch that's beyond the
+// launcher's arrow, and longer than a gap between two dashes.
+fn paths_in(tab: BrowserTab, bare: BrowserTab) -> List<Int> {
+  guess = layout_of([(2, 3, 7), (0, -7, 7), (-3, -4, 5), (0, 0, 5)])
+  [1, 2, 3, 4, 5, 6, 7].filter(number => {
+    launch = launches[number - 1]
+    stretch = guess.fly(launch).path.filter(at => 40.0 < at.distance_to(launch.start()) < 43.0)
+    points = stretch.map(at => (at.x, at.y))
+    colors_at(tab, points) != colors_at(bare, points)
+  })
+}
+
+// These are in the beams of beacons 1, 2 and 5, and clear of the paths.
+const in_beams = [(35.0, -44.0), (45.0, -14.0), (15.0, 3.0)]
+
+const on_numbers = [
+  (112.0, -8.2), (65.0, 90.0), (-105.0, -37.0), (-34.0, -103.5), (4.5, -108.0), (-95.0, -49.5),
+]
+
+const gray = TestColor { r: 0x8f, g: 0x8d, b: 0xad, a: 255 }
+
 test "X sets the chosen pass aside, and brings it back" {
   set_time_limit(120s)
   tab = open_seven_passes()
-  before = tab.screen()
+  (bare, before) = (open_bare(), tab.screen())
+  expect paths_in(tab, bare) == [1, 2, 3, 4, 5, 6, 7]
 
   // The key is held long enough to repeat.
   tab.key_down("x")
@@ -39,8 +98,138 @@ test "X sets the chosen pass aside, and brings it back" {
   expect bar_of(tab) == "width: 58%;"
   expect tab.texts(css(".fit")) == ["0%", "64%", "89%", "100%", "64%", "35%", "0%"]
   expect chosen_in(tab) == ["7"] and tab.is_visible("17 beacons left")
+  expect advice_in(tab) == "Beacon 7 is set aside."
+  expect paths_in(tab, bare) == [1, 2, 3, 4, 5, 6]
   tab.press("x")
-  expect tab.screen() == before
+  expect tab.screen() == before and paths_in(tab, bare) == [1, 2, 3, 4, 5, 6, 7]
+}
+
+test "a chosen pass that's set aside has no arc, beam or gold line, and gets them all back" {
+  set_time_limit(120s)
+  (tab, bare) = (open_seven_passes(), open_bare())
+  tab.click("Beacon 2")
+  gold_line = [0.0, 0.4, 0.8, 1.2, 1.6].map(down => (44.35 + 0.35 * down, 36.91 + down))
+  marks: List<List<(F64, F64)>> = [[(50.0, 86.6)], [in_beams[1]], gold_line]
+  before = marks.map(points => colors_at(tab, points))
+  expect before[0] == [red]
+
+  tab.press("x")
+  for index, points in marks {
+    colors = colors_at(tab, points)
+    expect colors == colors_at(bare, points) and colors != before[index]
+  }
+
+  // Its number can still be pressed.
+  expect colors_at(tab, on_numbers) == [gold, gray, gold, gold, gold, gold]
+  tab.click("Beacon 1")
+  press_at(tab, 65.0, 90.0)
+  tab.pointer_up()
+  expect advice_in(tab) == "Beacon 2 is set aside."
+  tab.press("x")
+  expect marks.map(points => colors_at(tab, points)) == before
+}
+
+test "the other beams stay where they were, and the advice names one of those" {
+  set_time_limit(120s)
+  (tab, bare) = (open_seven_passes(), open_bare())
+  (lit, unlit) = (colors_at(tab, in_beams), colors_at(bare, in_beams))
+  for index in 0..3 { expect lit[index] != unlit[index] }
+  toggle(tab, [2, 7])
+  expect gauge_of(tab) == ["63% fit", "1 of 5 matched, 2 set aside"]
+  expect colors_at(tab, in_beams) == [lit[0], unlit[1], lit[2]]
+
+  no_place = "Allowing for your other masses, beacon 3 points to no one place."
+  tab.click("Beacon 3")
+  expect advice_in(tab) == "{no_place} Try beacon 1."
+  toggle(tab, [1, 5])
+  tab.click("Beacon 3")
+  expect advice_in(tab) == no_place
+}
+
+test "a row that's set aside follows the guess, and its beam comes back with it" {
+  set_time_limit(120s)
+  tab = open_seven_passes()
+  beam = colors_at(tab, [in_beams[1]])
+  toggle(tab, [2, 7])
+  drag_to_k7(tab)
+  expect gauge_of(tab)[0] == "49% fit" and tab.texts(css(".fit"))[5] == "27%"
+  expect colors_at(tab, [in_beams[1]]) != beam
+  toggle(tab, [2, 7])
+  expect gauge_of(tab) == ["38% fit", "1 of 7 matched"] and colors_at(tab, [in_beams[1]]) == beam
+}
+
+test "with every pass set aside only their numbers are left, and a new beacon still counts" {
+  set_time_limit(120s)
+  (tab, bare) = (open_seven_passes(), open_bare())
+  lost_digit = List.filled_by(9, down => (0.3, 107.7 + F64(down) / 3.0))
+  expect colors_at(tab, lost_digit).any(it => it.r > 200)
+  toggle(tab, [1, 2, 3, 4, 5, 6, 7])
+  expect gauge_of(tab) == ["No passes in use", "0 of 0 matched, 7 set aside"]
+  expect bar_of(tab) == "width: 0%;"
+  expect paths_in(tab, bare) == [] and colors_at(tab, in_beams) == colors_at(bare, in_beams)
+  expect colors_at(tab, on_numbers).all(it => it == gray)
+  expect colors_at(tab, lost_digit).map(it => it.r).max() is some(brightest)
+    and 110 < brightest <= gray.r
+
+  send(tab, 45, 0, 4)
+  tab.press("x")
+  expect gauge_of(tab) == ["No passes in use", "0 of 0 matched, 7 set aside"]
+  expect advice_in(tab) == "Beacon 8 is somewhere in the dust…"
+  wait(6s)
+  expect gauge_of(tab)[1].ends_with(" of 1 matched, 7 set aside")
+}
+
+test "once the dust is gone, every pass is back for good" {
+  set_time_limit(120s)
+  tab = open_seven_passes()
+  toggle(tab, [2, 7])
+  tab.click("Blow the dust away")
+  tab.click("Blow it away")
+  tab.press("x")
+  expect gauge_of(tab) == ["50% fit", "1 of 7 matched"] and tab.is_visible("Partly found")
+  expect colors_at(tab, on_numbers).all(it => it == gold)
+
+  planets = layout_of([(2, 3, 7), (0, -7, 7), (-3, -4, 5), (3, -1, 1)])
+  for launch in launches {
+    // This is clear of the planets' glow, and of the launcher's arrow.
+    at = planets.fly(launch).path.first_where(it => it.distance_to(launch.start()) > 55.0)
+      else panic("the path is too short")
+    color = color_at(tab, at.x, at.y)
+    expect color.a > 100 and color.r > color.b + 100
+  }
+}
+
+test "setting aside the passes that miss fills the gauge, but doesn't make a guess ready" {
+  tab = open_game()
+  send(tab, 130, 10, 18)
+  send(tab, 130, 20, 15)
+  wait(2s)
+
+  // This is wrong, but it's ready on those two passes alone.
+  place(tab, 20.0, 30.0, 1)
+  expect tab.is_visible(css(".gale.ready"))
+  send(tab, 270, 0, 16)
+  wait(2s)
+  tab.press("x")
+  tab.click("Beacon 1")
+  expect gauge_of(tab) == ["100% fit", "2 of 2 matched, 1 set aside"]
+  expect advice_in(tab) == "Beacon 1 matches, but some others don't. Choose one to study it."
+  expect not tab.is_visible(css(".gale.ready"))
+  tab.click("Blow the dust away")
+  expect tab.has_text(css("dialog"), "The evidence doesn't back your trial masses yet")
+}
+
+test "a ready guess stays ready, even if the pass that rules out its rivals is set aside" {
+  tab = open_game(address: "/?cloud=spark-4")
+  send(tab, 94, 33, 18)
+  send(tab, 351, -22, 19)
+  send(tab, 90, -20, 6)
+  wait(6s)
+  tab.press("x")
+  expect advice_in(tab) == "Beacon 3 is set aside. Press the dust to place a trial mass."
+  place(tab, 40.0, 50.0, 7)
+  expect gauge_of(tab) == ["100% fit", "2 of 2 matched, 1 set aside"]
+  expect advice_in(tab) == "Every pass matches. Blow the dust away when you're ready."
 }
 
 test "Undo and Redo leave alone what's set aside" {

@@ -6,9 +6,11 @@ import ./brush { Brush }
 import ./colors
 
 // The numbers come after all the lines, so that no line crosses one.
-pub fn draw_marks(brush: Brush, badges: [Badge], chosen: Int?) {
+pub fn draw_marks(brush: Brush, badges: [Badge], chosen: Int?, set_aside: Set<Int>) {
   for badge in badges { draw_lines(brush, badge) }
-  for badge in badges { draw_number(brush, badge, chosen == badge.pass.number) }
+  for badge in badges {
+    draw_number(brush, badge, chosen == badge.pass.number, set_aside.has(badge.pass.number))
+  }
 }
 
 fn draw_lines(brush: Brush, badge: Badge) {
@@ -26,15 +28,16 @@ fn draw_lines(brush: Brush, badge: Badge) {
   }
 }
 
-fn draw_number(brush: Brush, badge: Badge, is_chosen: Bool) {
+fn draw_number(brush: Brush, badge: Badge, is_chosen: Bool, is_set_aside: Bool) {
   // A dark border sets the number apart from the lines that pass under it.
   brush.disc(badge.at, 11.0 * brush.pixel, colors.ink)
   if badge.pass.seen is some(:emerged(_)) {
-    brush.disc(badge.at, 9.5 * brush.pixel, colors.seen)
+    brush.disc(badge.at, 9.5 * brush.pixel, if is_set_aside { colors.set_aside } else { colors.seen })
     brush.label("{badge.pass.number}", badge.at, colors.ink)
   } else {
-    brush.ring(badge.at, 9.0 * brush.pixel, colors.lost, width: 1.5, dash: 2.0)
-    brush.label("{badge.pass.number}", badge.at, colors.lost)
+    color = if is_set_aside { colors.set_aside } else { colors.lost }
+    brush.ring(badge.at, 9.0 * brush.pixel, color, width: 1.5, dash: 2.0)
+    brush.label("{badge.pass.number}", badge.at, color)
   }
 
   if is_chosen {

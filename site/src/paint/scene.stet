@@ -53,6 +53,7 @@ fn draw_predictions(brush: Brush, badges: [Badge]) {
   if @named_site is some(site) { other_text.push(tools.name_point(site, brush.pixel)) }
   grid.draw(brush, other_text)
   for comparison in theory.comparisons {
+    if survey.set_aside.has(comparison.pass.number) { continue }
     is_chosen = survey.chosen_pass == comparison.pass.number
     if is_chosen or display.shows_other_paths { predictions.draw(brush, comparison, is_chosen) }
   }
@@ -96,7 +97,7 @@ fn draw_trials(brush: Brush) {
 }
 
 fn draw_evidence(brush: Brush, badges: [Badge]) {
-  passes.draw_marks(brush, badges, survey.chosen_pass)
+  passes.draw_marks(brush, badges, survey.chosen_pass, survey.set_aside)
   for voyage in survey.voyages {
     passes.draw_voyage(brush, survey.readings[voyage.number - 1], voyage.days)
   }

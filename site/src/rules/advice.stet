@@ -8,6 +8,7 @@ import ./reading { Comparison, bend }
 pub data Progress {
   level: Level,
   passes: List<Comparison>,
+  set_aside: Set<Int>,
   chosen: Int?,
   trial_count: Int,
   has_other_masses: Bool,
@@ -27,6 +28,7 @@ pub fn planet_count(level: Level) -> Text {
   level.most.with_noun("planet", "planets")
 }
 
+// A pass that's set aside is still evidence, so it counts here like any other.
 pub fn Progress.is_ready(self) -> Bool {
   spec is_match =
     (every it in @passes { it.fit() is none or it.fit() == 100 }) and @chosen_pass()?.fit() == 100
@@ -79,6 +81,7 @@ fn Progress.advice_before_match(self) -> Text {
 fn Progress.report(self, comparison: Comparison) -> Text {
   pass = comparison.pass
   name = "Beacon {pass.number}"
+  if @set_aside.has(pass.number) { return "{name} is set aside." }
   seen = pass.seen else return "{name} is somewhere in the dust…"
   if comparison.fit() == 100 {
     return "{name} matches, but some others don't. Choose one to study it."

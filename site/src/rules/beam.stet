@@ -41,17 +41,20 @@ pub fn matched_numbers(passes: [Comparison]) -> List<Int> {
   passes.filter(it => it.fit() == 100).map(it => it.pass.number)
 }
 
-// A pass that the whole guess matches has nothing left to point at.
-pub fn unmatched(beams: [Beam], matched: [Int]) -> List<Beam> {
+// A pass that the whole guess matches has nothing left to point at, and one that's set aside isn't
+// wanted.
+pub fn shown(beams: [Beam], matched: [Int], set_aside: Set<Int>) -> List<Beam> {
   claim every beam in result {
-    not matched.has(beam.number) and any it in beams { identical(it, beam) }
+    not matched.has(beam.number)
+      and not set_aside.has(beam.number)
+      and any it in beams { identical(it, beam) }
   }
 
   claim every beam in beams {
-    matched.has(beam.number) or any it in result { identical(it, beam) }
+    matched.has(beam.number) or set_aside.has(beam.number) or any it in result { identical(it, beam) }
   }
 
-  beams.filter(beam => not matched.has(beam.number))
+  beams.filter(beam => not matched.has(beam.number) and not set_aside.has(beam.number))
 }
 
 // Returns the beam with the largest turn, or the lowest number in a tie. Turns are compared as the

@@ -12,11 +12,12 @@ live is_worth_searching = theory.fit == 100 and theory.bodies == theory.trials.b
 // A drag changes neither the other masses nor the readings, so it flies no legs.
 live possible_beams: List<Beam> = beam.possible_beams(theory.others, survey.readings)
 live matched: List<Int> = beam.matched_numbers(theory.comparisons)
-pub live beams: List<Beam> = beam.unmatched(@possible_beams, @matched)
+pub live beams: List<Beam> = beam.shown(@possible_beams, @matched, survey.set_aside)
 
 pub live progress = Progress {
   level: survey.current.id().level,
   passes: theory.comparisons,
+  set_aside: survey.set_aside,
   chosen: survey.chosen_pass,
   trial_count: theory.bodies.size,
   has_other_masses: not theory.others.masses.is_empty(),
