@@ -7,6 +7,7 @@
   --seen: #ffc46b;
   --predicted: #7fe3ff;
   --matched: #8dffb8;
+  --set-aside: #8f8dad;
   --space: #06060f;
   --panel: #0e0e1c;
   --rule: #24243c;
@@ -95,10 +96,12 @@ body, .observatory { background: var(--space) }
 /* Fixed columns don't shift about as the predictions change under a drag. */
 .passes table { table-layout: fixed; width: 100% }
 .passes th:nth-child(1) { width: 2.2rem }
-.passes th:nth-child(2) { width: 21% }
-.passes th:nth-child(3) { width: 15% }
-.passes th:nth-child(4) { width: 18% }
-.passes th:nth-child(7) { width: 14% }
+.passes th:nth-child(2) { width: 19% }
+.passes th:nth-child(3) { width: 14% }
+.passes th:nth-child(4) { width: 15.5% }
+.passes th:nth-child(7) { width: 12.5% }
+.passes th:nth-child(8) { width: 10%; text-align: center; white-space: normal; line-height: 1.1 }
+.passes :is(td, th):nth-child(8) { padding: 0 }
 .passes tbody tr { cursor: pointer }
 .passes tr.chosen { --row-background: #20203a }
 .passes .sent { font-size: 0.72rem }
@@ -120,6 +123,24 @@ body, .observatory { background: var(--space) }
 }
 
 .pass-number[aria-pressed="true"] { background: white; color: var(--space) }
+
+/* It fills its cell, and lies over the row's link, so that a finger doesn't choose the pass. */
+.aside-toggle {
+  position: relative;
+  z-index: 1;
+  display: grid;
+  place-items: center;
+  width: 100%;
+  height: 2.5rem;
+  color: var(--muted-foreground);
+}
+
+.aside-toggle svg { box-sizing: content-box; padding: 0.3rem; border-radius: 0.4rem }
+.aside-toggle[aria-pressed="true"] svg { background: var(--set-aside); color: var(--space) }
+.aside-toggle:disabled { opacity: 0.35 }
+
+.set-aside :is(.sent, .seen, .predicted, .fit, .pass-number) { color: var(--set-aside) }
+.set-aside .pass-number[aria-pressed="true"] { background: var(--set-aside); color: var(--space) }
 
 .console .trials > header { gap: 0.2rem }
 .trial-list { display: flex; flex-wrap: wrap; align-items: center; gap: 0.3rem; min-height: 1.8rem }
@@ -184,7 +205,7 @@ body, .observatory { background: var(--space) }
 .gauge { flex: none; display: grid; gap: 0.15rem; width: 7.5rem; color: var(--gauge) }
 .gauge :is(b, span) { white-space: nowrap }
 .gauge small { color: var(--muted-foreground) }
-.gauge small:has(span) { line-height: 1.1 }
+.gauge small:has(span) { margin-top: 0.1rem; line-height: 1.1 }
 .gauge-track { height: 5px; border-radius: 3px; overflow: hidden; background: var(--rule) }
 .gauge-track div { height: 100%; background: var(--gauge); transition: width 0.12s }
 
@@ -250,6 +271,7 @@ dialog.help { width: min(40rem, 100vw - 2rem); max-width: none }
 
   .gauge { flex: 1 0 6.75rem; max-width: 7.5rem }
   .gauge b { font-size: 0.83rem }
+  .evidence .passes { margin-inline: -1.1rem }
 }
 
 /* On a phone the cloud stays in view while the controls scroll under it. */
@@ -265,7 +287,8 @@ dialog.help { width: min(40rem, 100vw - 2rem); max-width: none }
 
 /* The log needs the whole width of a narrow phone. */
 @media (max-width: 380px) {
-  .evidence .passes { margin-inline: -1.1rem }
+  .evidence .passes { padding-inline: 0 }
+  .passes :is(td, th) { padding-inline: 0.1rem }
   .passes :is(td, th), .passes .sent { font-size: 0.7rem }
 }
 

@@ -1,5 +1,5 @@
 // Setting a pass aside, across the whole page.
-import test_tabs { BrowserTab, TestColor, css, wait }
+import test_tabs { BrowserTab, TestColor, css, open_blank_tab, wait }
 import ./helpers {
   color_at, gold, layout_of, open_deep_77, open_game, pixel_of, place, press_at, red, release_at,
   send, trials_of,
@@ -33,11 +33,10 @@ fn drag_to_k7(tab: BrowserTab) {
 }
 
 fn toggle(tab: BrowserTab, numbers: [Int]) {
-  for number in numbers {
-    tab.click("Beacon {number}")
-    tab.press("x")
-  }
+  for number in numbers { tab.click("Set aside beacon {number}") }
 }
+
+fn dimmed_rows(tab: BrowserTab) -> List<Text> { tab.texts(css(".set-aside .pass-number")) }
 
 fn colors_at(tab: BrowserTab, points: [(F64, F64)]) -> List<TestColor> {
   wait(300ms)
@@ -136,14 +135,16 @@ test "the other beams stay where they were, and the advice names one of those" {
   for index in 0..3 { expect lit[index] != unlit[index] }
   toggle(tab, [2, 7])
   expect gauge_of(tab) == ["63% fit", "1 of 5 matched, 2 set aside"]
+  expect dimmed_rows(tab) == ["7", "2"] and chosen_in(tab) == ["7"]
   expect colors_at(tab, in_beams) == [lit[0], unlit[1], lit[2]]
 
   no_place = "Allowing for your other masses, beacon 3 points to no one place."
   tab.click("Beacon 3")
   expect advice_in(tab) == "{no_place} Try beacon 1."
   toggle(tab, [1, 5])
-  tab.click("Beacon 3")
   expect advice_in(tab) == no_place
+  tab.click("Beacon 5")
+  expect advice_in(tab) == "Beacon 5 is set aside."
 }
 
 test "a row that's set aside follows the guess, and its beam comes back with it" {
@@ -175,7 +176,9 @@ test "with every pass set aside only their numbers are left, and a new beacon st
   tab.press("x")
   expect gauge_of(tab) == ["No passes in use", "0 of 0 matched, 7 set aside"]
   expect advice_in(tab) == "Beacon 8 is somewhere in the dust…"
+  expect tab.is_disabled("Set aside beacon 8")
   wait(6s)
+  expect tab.is_enabled("Set aside beacon 8")
   expect gauge_of(tab)[1].ends_with(" of 1 matched, 7 set aside")
 }
 
@@ -188,6 +191,7 @@ test "once the dust is gone, every pass is back for good" {
   tab.press("x")
   expect gauge_of(tab) == ["50% fit", "1 of 7 matched"] and tab.is_visible("Partly found")
   expect colors_at(tab, on_numbers).all(it => it == gold)
+  expect dimmed_rows(tab).is_empty() and tab.count(css(".aside-toggle:disabled")) == 7
 
   planets = layout_of([(2, 3, 7), (0, -7, 7), (-3, -4, 5), (3, -1, 1)])
   for launch in launches {
@@ -230,6 +234,34 @@ test "a ready guess stays ready, even if the pass that rules out its rivals is s
   place(tab, 40.0, 50.0, 7)
   expect gauge_of(tab) == ["100% fit", "2 of 2 matched, 1 set aside"]
   expect advice_in(tab) == "Every pass matches. Blow the dust away when you're ready."
+}
+
+test "on a phone, a finger works the toggle without choosing its pass" {
+  tab = open_blank_tab()
+  tab.add_touch_screen()
+  tab.resize(each(320, 390), 800)
+  tab.visit("/")
+  tab.set_frame_rate(4)
+  send(tab, 270, 0, 16)
+  send(tab, 0, 10, 10)
+  wait(2s)
+  box = tab.bounding_box("Set aside beacon 1")
+  expect box.width >= 30.0 and box.height >= 40.0
+  for is_set_aside in [true, false] {
+    tab.tap("Set aside beacon 1")
+    expect tab.attribute("Set aside beacon 1", "aria-pressed") == "{is_set_aside}"
+    expect dimmed_rows(tab).has("1") == is_set_aside and chosen_in(tab) == ["2"]
+  }
+}
+
+test "a second tab and a reload show the same passes set aside" {
+  set_time_limit(120s)
+  (tab, early) = (open_seven_passes(), open_game())
+  toggle(tab, [2, 4, 7])
+  shown = [gauge_of(tab), gauge_of(early), gauge_of(open_game())]
+  tab.reload()
+  expect (shown[..] + [gauge_of(tab)]).all(it => it == ["54% fit", "0 of 4 matched, 3 set aside"])
+  expect dimmed_rows(tab) == ["7", "4", "2"] and dimmed_rows(early) == ["7", "4", "2"]
 }
 
 test "Undo and Redo leave alone what's set aside" {

@@ -32,7 +32,11 @@ fn draw_number(brush: Brush, badge: Badge, is_chosen: Bool, is_set_aside: Bool) 
   // A dark border sets the number apart from the lines that pass under it.
   brush.disc(badge.at, 11.0 * brush.pixel, colors.ink)
   if badge.pass.seen is some(:emerged(_)) {
-    brush.disc(badge.at, 9.5 * brush.pixel, if is_set_aside { colors.set_aside } else { colors.seen })
+    brush.disc(
+      badge.at,
+      9.5 * brush.pixel,
+      if is_set_aside { colors.set_aside } else { colors.seen },
+    )
     brush.label("{badge.pass.number}", badge.at, colors.ink)
   } else {
     color = if is_set_aside { colors.set_aside } else { colors.lost }

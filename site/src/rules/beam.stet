@@ -51,7 +51,9 @@ pub fn shown(beams: [Beam], matched: [Int], set_aside: Set<Int>) -> List<Beam> {
   }
 
   claim every beam in beams {
-    matched.has(beam.number) or set_aside.has(beam.number) or any it in result { identical(it, beam) }
+    matched.has(beam.number)
+      or set_aside.has(beam.number)
+      or any it in result { identical(it, beam) }
   }
 
   beams.filter(beam => not matched.has(beam.number) and not set_aside.has(beam.number))

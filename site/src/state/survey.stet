@@ -35,6 +35,8 @@ pub fn set_aim(launch: Launch) { @aim = launch }
 
 pub fn choose_pass(number: Int) { @chosen_pass = number }
 
+pub fn can_set_aside(number: Int) -> Bool { @current.can_set_aside(number, @awaited) }
+
 pub fn toggle_aside(number: Int) { @current.toggle_aside(number, copy @awaited) }
 
 pub fn arrange(trials: Layout) { @current.arrange(trials) }

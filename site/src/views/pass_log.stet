@@ -1,5 +1,6 @@
 // The table of evidence.
 import fields
+import icons { Icon }
 import extra/data_table { column }
 import ../rules/physics { Launch, Outcome }
 import ../rules/reading { Comparison, bend }
@@ -53,6 +54,7 @@ pub view PassLog() {
     column("days", "Days", numeric: true, has_data: false),
     column("speed", "km/s", numeric: true, has_data: false),
     column("fit", "Fit"),
+    column("aside", "Set aside", has_data: false),
   ]
   live entries = theory.comparisons.map(entry_for)
   live table =
@@ -87,6 +89,7 @@ pub view PassLog() {
           row={row}
           cell={EntryCell}
           class.chosen={survey.chosen_pass == row.record.number}
+          class.set-aside={survey.set_aside.has(row.record.number)}
         />
       }
     </data_table.Table>
@@ -101,6 +104,7 @@ view EntryCell(entry: Entry, field: Text) {
     "days" => <Pair seen={entry.seen.days} predicted={entry.predicted.days}/>
     "speed" => <Pair seen={entry.seen.speed} predicted={entry.predicted.speed}/>
     "fit" => if entry.fit is some(fit) { <b class="fit" class.matched={fit == 100}>"{fit}%"</b> }
+    "aside" => <AsideToggle number={entry.number}/>
     else => <PassButton number={entry.number}/>
   }
 }
@@ -118,5 +122,17 @@ view PassButton(number: Int) {
     on.click={survey.choose_pass(number)}
   >
     "{number}"
+  </button>
+}
+
+view AsideToggle(number: Int) {
+  <button
+    class="plain aside-toggle"
+    aria-label="Set aside beacon {number}"
+    aria-pressed={survey.set_aside.has(number)}
+    disabled={not survey.can_set_aside(number)}
+    on.click={survey.toggle_aside(number)}
+  >
+    <Icon name={icons.eye_off}/>
   </button>
 }
