@@ -293,3 +293,34 @@ test "X does nothing until there's news, and a new cloud starts with nothing set
   wait(6s)
   expect gauge_of(tab)[1] == "0 of 1 matched"
 }
+
+test "a pass that's set aside in one tab costs another neither its choice, its aim nor its Undo" {
+  set_time_limit(120s)
+  (one, other) = (open_game(), open_game())
+  send(one, 270, 0, 16)
+  send(one, 0, 10, 10)
+  wait(2s)
+  one.click("Add mass")
+  one.click("Beacon 1")
+  one.type("From", "45")
+  before = one.screen()
+  toggle(other, [2])
+  expect dimmed_rows(one) == ["2"] and chosen_in(one) == ["1"]
+  toggle(one, [1])
+  toggle(other, [2])
+  expect dimmed_rows(one) == ["1"] and dimmed_rows(other) == ["1"] and chosen_in(other) == ["2"]
+  toggle(other, [1])
+  expect one.screen() == before and one.is_enabled("Undo")
+}
+
+// The wait for a beacon is only in the tab that sent it.
+test "a beacon that another tab sets aside is no longer awaited, and the rest still are" {
+  set_time_limit(120s)
+  (one, other) = (open_game(), open_game())
+  send(one, 270, 0, 16)
+  send(one, 0, 10, 10)
+  expect gauge_of(one) == ["No evidence yet", "0 of 0 matched"]
+  toggle(other, [1])
+  expect gauge_of(one) == ["No passes in use", "0 of 0 matched, 1 set aside"]
+  expect one.texts(css("td:nth-child(3) .seen")) == ["inside…", "105.5°"]
+}

@@ -29,6 +29,11 @@ pub fn Notebook.new(survey: Game) -> Notebook {
   }
 }
 
+// Returns whether two saves differ in nothing but which passes are set aside.
+pub fn Notebook.is_same_work(self, other: Notebook) -> Bool {
+  Notebook { ..self, set_aside: other.set_aside } == other
+}
+
 // A save may have been edited, so each step is taken as a player would take it. The game turns down
 // a beacon or a mass that's over its limit, and the rest of the survey is kept.
 pub fn Notebook.replay(self) -> Game {

@@ -84,7 +84,12 @@ task catch_up {
 fn resume() {
   // A question about leaving one cloud mustn't be answered for another.
   if @saved.value.id != survey.current.id() { switch_to.stop() }
-  open(@saved.value.replay())
+  resumed = @saved.value.replay()
+  if Notebook(resumed).is_same_work(Notebook(survey.current)) {
+    survey.adopt_set_aside(resumed.set_aside)
+  } else {
+    open(resumed)
+  }
 }
 
 pub fn solved_count(level: Level) -> Int { @solved.value.count(id => id.level == level) }

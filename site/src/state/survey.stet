@@ -23,6 +23,9 @@ live awaited: List<Int> = @current.awaited(@voyages)
 pub live readings: List<Reading> = @current.readings(@awaited)
 pub live set_aside: Set<Int> = @current.set_aside
 
+// A beacon that's still inside is never set aside.
+tested claim every number in @awaited { not @set_aside.has(number) }
+
 pub fn open(opened: Game) {
   @voyages = []
   @current = opened
@@ -38,6 +41,14 @@ pub fn choose_pass(number: Int) { @chosen_pass = number }
 pub fn can_set_aside(number: Int) -> Bool { @current.can_set_aside(number, @awaited) }
 
 pub fn toggle_aside(number: Int) { @current.toggle_aside(number, copy @awaited) }
+
+// Follows another tab, which may have heard of a beacon that's still awaited here.
+pub fn adopt_set_aside(numbers: Set<Int>) {
+  @voyages.retain(voyage => not numbers.has(voyage.number))
+  for number in 1..=@readings.size {
+    if numbers.has(number) != @set_aside.has(number) { toggle_aside(number) }
+  }
+}
 
 pub fn arrange(trials: Layout) { @current.arrange(trials) }
 
