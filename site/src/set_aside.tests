@@ -324,3 +324,10 @@ test "a beacon that another tab sets aside is no longer awaited, and the rest st
   expect gauge_of(one) == ["No passes in use", "0 of 0 matched, 1 set aside"]
   expect one.texts(css("td:nth-child(3) .seen")) == ["inside…", "105.5°"]
 }
+
+test "the help explains the toggle and its key" {
+  tab = open_game()
+  tab.click("How to play")
+  expect tab.has_text(css(".help"), "use its Set aside toggle in the log, or choose it and press X")
+  expect tab.has_text(css(".help dl"), "Set the chosen pass aside, or bring it back")
+}

@@ -44,6 +44,11 @@ pub view Help(on.close) {
       "Start with fast beacons from several sides, and find the heaviest planet first. Watch the "
       "fit rise as you drag. The arrow keys move the chosen mass, and 1 to 9 set how heavy it is."
     </p>
+    <p>
+      "If a pass confuses you, use its Set aside toggle in the log, or choose it and press X. Its "
+      "path and beam go, and the gauge leaves it out, until you do the same again. It still has to "
+      "match before your guess is called ready."
+    </p>
     <shortcuts.Sheet commands={keyboard.listed}/>
     <footer><button class="primary" on.click={on.close()}>"Got it"</button></footer>
   </dialog.Dialog>
