@@ -58,6 +58,10 @@ fn Progress.chosen_pass(self) -> read Comparison? {
 
 pub fn Progress.advice(self) -> Text {
   claim (result == "Every pass matches. Blow the dust away when you're ready.") == @is_ready()
+  claim if @chosen_pass() is some(chosen) and @set_aside.has(chosen.pass.number) {
+    result.starts_with("Beacon {chosen.pass.number} is set aside.")
+      or every it in @passes { it.fit() is none or it.fit() == 100 }
+  }
 
   test_it = if @beacons_left > 0 { " Test it with a slow beacon from another side." } else { "" }
   match @standing() {

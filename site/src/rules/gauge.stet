@@ -12,8 +12,10 @@ pub fn Gauge.new(passes: [Comparison], set_aside: Set<Int>) -> Gauge {
   claim result.in_use == passes.count(it => is_in_use(it, set_aside))
   claim result.matched == passes.count(it => is_in_use(it, set_aside) and it.fit() == 100)
   claim (result.fit == 100) == (result.in_use > 0 and result.matched == result.in_use)
-  claim if result.in_use == 0 { result.fit == 0 }
+  spec total = passes.sum(it => if is_in_use(it, set_aside) { Int(it.fit() else 0) } else { 0 })
+  claim result.fit == if result.in_use == 0 { 0 } else { total / result.in_use }
 
   fits = passes.filter_map(it => if set_aside.has(it.pass.number) { none } else { it.fit() })
+  prove fits.sum() == total
   Gauge { fit: overall_fit(fits), matched: fits.count(fit => fit == 100), in_use: fits.size }
 }
