@@ -97,8 +97,8 @@ mass two steps away or with two masses changed, and nothing looks for those.
 **Proved.** All but one of the proofs are about the functions in rules/, and about calls that
 return. That the page gives them the right values, and shows their answers, is only tested.
 
-- Sending a beacon, changing the trial masses and blowing the dust away all leave the planets as
-  they were. (That masses are whole numbers from 1 to 9 is part of their type.)
+- Sending a beacon, changing the trial masses, setting a pass aside and blowing the dust away all
+  leave the planets as they were. (That masses are whole numbers from 1 to 9 is part of their type.)
 - Each outcome that a survey reports is what those planets do to that beacon. The physics is handed
   every planet and nothing else. That each is handed over just once is only tested.
 - A survey gives away nothing but the news so far. If two surveys of one level have had the same
@@ -119,9 +119,14 @@ return. That the page gives them the right values, and shows their answers, is o
 - Three stars go to the exactly right guess, and to no other. Any other guess gets two just when it
   has one mass for each planet, within a step of it, and otherwise one just when it's that near any
   planet. The count of strays is only tested.
-- The overall fit is 100% just when there's a pass and every pass scores 100. A beacon that's still
-  inside doesn't count. How one pass is scored is only tested, unless the real beacon or the
-  predicted one was lost.
+- The gauge counts just the passes that have news and aren't set aside. Its figure is their mean
+  fit, rounded down, and is 100% just when there's such a pass and every one scores 100. How one
+  pass is scored is only tested, unless the real beacon or the predicted one was lost.
+- Setting a pass aside, or bringing it back, changes nothing in a survey but whether that one pass
+  is set aside. It can be set aside just when it has news and the dust is there, and none is once
+  the dust has gone. Sending a beacon or changing the trial masses, as Undo does, leaves that alone.
+- If the chosen pass is set aside, the advice says so, unless every pass matches. What's set aside
+  has no bearing on whether a guess is ready.
 - The search for a rival finds one just when there is one. A guess is ready just when it meets the
   conditions above, and the advice says so just then. That the page searches the guess that's on
   show is only tested.
@@ -130,8 +135,8 @@ return. That the page gives them the right values, and shows their answers, is o
 - Moving a trial mass to another site never loses or copies one, or changes any other.
 - A beam is worked out from its pass's launch and exit and the other masses, and nothing else. So it
   stays the same wherever the chosen mass is put and whatever that weighs. A pass that's lost, still
-  inside or matched has none, and no other pass's beam is dropped. That the page leaves out the
-  right mass, and where a beam lies, are only tested.
+  inside, set aside or matched has none, and no other pass's beam is dropped. That the page leaves
+  out the right mass, and where a beam lies, are only tested.
 - With other masses, a beam needs the search to find just one crossing, with a turn of 2° to 50°.
   That the search finds every crossing, and that such a crossing gets a beam, are only tested.
 
@@ -162,6 +167,8 @@ comes out. It's proved that no cloud can be made without passing that check.
   Deep dust clouds with only the lightest planet left, 95% of fast passes' beams cover it.
 - That beams stop at the rim and stand out on each level's dust, the grid's labels, that no line
   crosses a beacon's number, and the Other paths switch.
+- What the canvas and the log show of a pass that's set aside and once it's back, that the advice
+  never says to try it, its toggle and key, and that it's saved.
 - The log's figures, the main marks on the canvas, the advice and the verdict's wording.
   For a matching guess, the advice, the button and its question are compared with a plain model, on
   drawn surveys of every level.
@@ -193,10 +200,15 @@ it was before the beams allowed for other masses. No test would notice if that c
 - The grid's letters run along its top, and its numbers down its left. A cloud as small as a phone's
   shows every other one, and one gives way to a beacon's number or the chosen mass's name.
 - Revealed planets are drawn larger than life, so a near miss can seem to graze one.
+- A pass that's set aside is dimmed to gray, and keeps its gold or red marks at the rim. It's back
+  as soon as the gale starts, so its path and beam fade with the rest.
+- "Beacon 4 is set aside." also replaces "Beacon 4 matches, but some others don't". The advice about
+  every pass stays, and so does the prompt to place a first mass.
 - The wait for a beacon isn't saved, so a reload or a change from another tab ends it, and the other
   tabs show its outcome at once. That tells the player nothing more than waiting would.
 - All of a browser's tabs share one survey. A change from another tab clears Undo, and puts the aim
-  back to the last beacon's.
+  back to the last beacon's. Setting a pass aside or bringing it back is the exception: the other
+  tabs keep their Undo, aim and chosen pass, and their waits for any other beacons.
 - A tab that has missed another's changes catches up when it's shown. If a move comes before that,
   the move is dropped and the other tab's work is kept. If another tab opens a different cloud, any
   question about the old one is withdrawn.
