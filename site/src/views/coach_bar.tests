@@ -64,10 +64,10 @@ fn draw_cases(edit rng: Rng, level: Level) -> List<Case> {
   ([planets] + rng.sample(rivals_of(planets, heard), 1)).map(guess => Case { id, heard, guess })
 }
 
-fn load(tab: BrowserTab, case: Case) {
+fn load(tab: BrowserTab, case: Case, set_aside: List<Int> = []) {
   launches = case.heard.map(it => it.launch)
   trials = case.guess.masses.map((site, mass) => Trial { site, mass })
-  tab.store(:local, "survey", json.encode(Notebook { id: case.id, launches, trials }))
+  tab.store(:local, "survey", json.encode(Notebook { id: case.id, launches, trials, set_aside }))
 }
 
 // Presses the button. For a ready guess it's green and final at once, and for any other it asks.
@@ -91,8 +91,13 @@ test "the advice, the button and its question follow the model, on any level" {
   for level in Level.all {
     for _ in 0..6 {
       for case in draw_cases(edit rng, level) {
-        load(tab, case)
         advice = advice_for(level, case.guess, case.heard)
+
+        // The model takes no notice of what's set aside, even if that's every pass.
+        load(tab, case, set_aside: List.filled_by(case.heard.size, index => index + 1))
+        expect tab.is_visible("No passes in use") and tab.texts(css(".coach p")) == [advice]
+        expect tab.is_visible(css(".gale.ready")) == (advice == ready)
+        load(tab, case)
         expect_strip(tab, advice)
         given.add(advice)
       }
