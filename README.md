@@ -94,58 +94,78 @@ mass two steps away or with two masses changed, and nothing looks for those.
 
 ## The rules that it keeps
 
-**Proved.** All but one of the proofs are about the functions in rules/, and about calls that
-return. That the page gives them the right values, and shows their answers, is only tested.
+**Proved.** The rules below are proved of the functions in rules/, whenever those return. Only the
+last is proved of the page itself. They all rest on these things, which are only tested:
+
+- **The page:** that it gives those functions the right guess, passes and day, and shows their
+  answers, and that the advice looks up the right pass as the chosen one.
+- **The physics and the scoring:** how a beacon flies, how well a pass fits, and so whether it
+  *matches*. Even that the right guess scores 100% is only tested. For a lost beacon the score is
+  proved: 100 if the real and the predicted one are both lost, and 0 if just one is.
+- **Saving:** that a reload or another tab brings back the same planets, passes, masses and passes
+  set aside.
+
+The cloud and its beacons:
 
 - Sending a beacon, changing the trial masses, setting a pass aside and blowing the dust away all
-  leave the planets as they were. (That masses are whole numbers from 1 to 9 is part of their type.)
-- Each outcome that a survey reports is what those planets do to that beacon. The physics is handed
-  every planet and nothing else. That each is handed over just once is only tested.
-- A survey gives away nothing but the news so far. If two surveys of one level have had the same
-  launches and the same news, and still have their dust, they give the same readings, waits and
-  refusals, whatever their planets are. That proof is `only_the_news_depends_on_the_planets`.
-- A beacon on its way is reported once the day of its exit has come, or day 60 if it's lost, and not
-  before. Counting the days is only tested.
-- A survey hands over its planets only once the dust is gone, and after that the guess can't change.
-- Trial masses that equal the planets predict every path and outcome to the last bit, in whatever
-  order they were placed, and even while the last is held, snapped to its site. That's proved of
-  `Guess.compare`, which gives the page its predictions. Drawing and scoring them is only tested.
-- A beacon is sent just when there's one left, its launch is new and the dust is still there. How
-  many each level starts with is only tested.
-- A survey never has more than six trial masses, even if it comes from a save, and it takes any
-  guess of six or fewer while the dust is there.
-- A cloud's planets are at least three steps apart, and as many and as heavy as its level says. The
-  levels' own figures are only tested.
-- Three stars go to the exactly right guess, and to no other. Any other guess gets two just when it
-  has one mass for each planet, within a step of it, and otherwise one just when it's that near any
-  planet. The count of strays is only tested.
-- The gauge counts just the passes that have news and aren't set aside. Its figure is their mean
-  fit, rounded down, and is 100% just when there's such a pass and every one scores 100. How one
-  pass is scored is only tested, unless the real beacon or the predicted one was lost.
-- Setting a pass aside, or bringing it back, changes nothing in a survey but whether that one pass
-  is set aside. It can be set aside just when it has news and the dust is there, and none is once
-  the dust has gone. Sending a beacon or changing the trial masses, as Undo does, leaves that alone.
-- If the chosen pass is set aside, the advice says so, unless every pass matches. What's set aside
-  has no bearing on whether a guess is ready.
-- The search for a rival finds one just when there is one. A guess is ready just when it meets the
-  conditions above, and the advice says so just then. That the page searches the guess that's on
-  show is only tested.
-- The page blows the dust away only after it has found a guess ready, or the player has said yes to
-  a question. That it's the same guess, and the right question, is only tested.
+  leave the planets as they were. Their masses are whole numbers from 1 to 9.
+- A cloud's planets are at least three steps apart, and as many and as heavy as its level says. A
+  beacon is sent just when there's one left, its launch is new and the dust is still there. Each
+  level's own figures, for planets and beacons, are only tested.
+- What's reported of a beacon is what the planets do to it. The physics is given every planet and
+  nothing else. That none is given twice is only tested.
+- While a tab waits for a beacon, the news comes on the day of its exit, or on day 60 if it's lost.
+  A reload, another tab or blowing the dust away skips that wait.
+- A survey hands over its planets only once the dust is gone. Until then its readings, waits and
+  refusals give away nothing but the news so far: two clouds of one level that have had the same
+  launches and news answer alike. That proof is `only_the_news_depends_on_the_planets`.
+
+Your guess and its verdict:
+
+- You can have any guess of up to six trial masses, and never more, even from a save. Once the dust
+  is gone, the guess can't change.
 - Moving a trial mass to another site never loses or copies one, or changes any other.
-- A beam is worked out from its pass's launch and exit and the other masses, and nothing else. So it
-  stays the same wherever the chosen mass is put and whatever that weighs. A pass that's lost, still
-  inside, set aside or matched has none, and no other pass's beam is dropped. That the page leaves
-  out the right mass, and where a beam lies, are only tested.
-- With other masses, a beam needs the search to find just one crossing, with a turn of 2° to 50°.
-  That the search finds every crossing, and that such a crossing gets a beam, are only tested.
+- The right guess predicts every path and outcome exactly, in whatever order you placed its masses,
+  and even while you hold the last one snapped to its site.
+- Three stars go to the exactly right guess, and to no other. Any other gets two just when every
+  planet has a trial mass within a step and none is left over. Failing that, it gets one just when
+  some planet has. The count of stray masses that's shown is only tested.
+
+The gauge, and setting a pass aside:
+
+- The gauge counts just the passes that have news and aren't set aside. Its figure is their mean
+  fit, rounded down. That's 100% just when there's at least one, and they all match.
+- A pass can be set aside just when it has news and the dust is there. Doing that, or bringing it
+  back, changes nothing else in the survey.
+- Sending a beacon or changing the trial masses leaves a pass set aside. Blowing the dust away
+  brings every pass back.
+- If the chosen pass is set aside, the advice says so, unless every pass matches.
+
+The beams:
+
+- A beam depends only on its pass's launch and exit, and on your other masses. So moving or weighing
+  the chosen mass never moves it. Where it lies is only tested.
+- A pass that's lost, still inside, set aside or matched has no beam. No other beam is hidden.
+- With other masses, a pass has a beam only if just one crossing of its legs is found, with a turn
+  of 2° to 50°. Finding crossings, measuring the turn, and that such a pass does get its beam are
+  only tested. So is the rule for a beam with no other masses.
+
+Being ready:
+
+- The search for a rival finds one just when there is one.
+- A guess is ready just when it meets the conditions in "When a guess is ready", whatever is set
+  aside, and the advice says to blow the dust away just then. Ready doesn't mean right.
+- The button blows the dust away only after a guess was found ready, or you said yes to a question.
+  That it's the same guess and the right question, and that no other move clears the dust, are only
+  tested.
 
 **Refused by the compiler.** Private fields and the `only` lines in package.stet stop the views and
 the painting from making a cloud out of its id, peeking through a spare survey, reading an outcome
 early, or flying a beacon past a list of bodies of their own. No other module can call a new
-function of rules/game until it's listed there, and it should be added to the proof above first. The
-lines don't cover a field that's made public, and don't stop the modules that they list from passing
-a secret on, or other code from forging a save, so read a change with that in mind.
+function of rules/game until it's listed there, and it should first be added to
+`only_the_news_depends_on_the_planets`. The lines don't cover a field that's made public, and don't
+stop the modules that they list from passing a secret on, or other code from forging a save, so read
+a change with that in mind.
 
 **Checked on every cloud.** Removing any one planet has to visibly change at least 4 of 24 different
 sample passes, by moving the exit about three degrees round the rim or changing whether the beacon
