@@ -52,3 +52,62 @@ This was all in Chromium, on the real clock, with mouse, key and touch events.
   phone. A drag's worst frame took 83 ms in headless Chromium, and a search for a rival 133 ms.
 
 Other browsers and screen readers weren't tried, and the beams' places weren't worked out afresh.
+
+## 2027-01-08, a second look, at 0cbc159
+
+This went where the review above didn't. It found two small bugs in what's shown, and two gaps for
+the owner to decide. No work was lost, and no figure was wrong. The bug and gaps above still stand.
+
+### Bug: with high contrast on, every verdict shows three stars
+
+- **Input.** Turn on forced colors, as a Windows contrast theme does. I used Chromium's emulation of
+  `forced-colors: active`, both dark and light. Open the first cloud, place nothing, blow the dust
+  away and say yes.
+- **Right answer.** No stars. README.md says "Three stars go to the exactly right guess, and to no
+  other."
+- **What it did.** It showed three solid stars beside "The dust kept its secret", just like those
+  that the right guess, 6 at C10, gets. The verdict's words are right.
+
+### Bug: the dust vanishes when the browser resets its graphics
+
+- **Input.** Open the first cloud with the canvas drawn by the GPU, and restart Chromium's GPU
+  process, as happens when it crashes. I used DevTools' `Browser.crashGpuProcess`, with the flags
+  `--enable-gpu --use-angle=swiftshader --enable-unsafe-swiftshader --ignore-gpu-blocklist
+  --enable-gpu-rasterization`. It happened three times out of three, once in deep-77.
+- **Right answer.** The dust comes back with the rest of the picture. SPEC.md's cloud is opaque
+  until the player blows it away.
+- **What it did.** The rim, grid, paths and masses came back, but over empty, starry space. Sending
+  a beacon, adding a mass and resizing the window didn't bring the dust back, though a reload did.
+  No planet is given away, and the survey can go on.
+
+### For the owner to decide
+
+1. **A small phone that's held sideways gets a tiny cloud.** At 568 by 320 it's 89 pixels across,
+   with the grid's dots 4 pixels apart. In TICKET.md's survey the masses overlap and hide the beams,
+   and the rows' labels run together. It's 110 across at 639 by 360, one of the tested windows, and
+   172 at 640 by 360. Should windows under 640 wide get more cloud, or a hint to turn the phone?
+2. **A reload can change which mass is chosen, and so move the beams.** In TICKET.md's survey,
+   choose 7 at J11 and beacon 5, which "bent 4.3° to its left". Reload, and choose beacon 5 again.
+   Now 5 at H8 is chosen, and it "bent 2.7° to its left". README.md doesn't promise to save the
+   choice, or say that it's dropped. Should it be saved, now that the beams depend on it?
+
+### What was tried, and held
+
+This was the site that `stet release` makes, from a plain file server, in headless Chromium.
+
+- **The beams, worked out afresh** by a separate, finer integrator, in 60 drawn surveys of all four
+  levels, with right, missing and wrong masses. All 986 passes agreed on whether there's a beam. The
+  279 beams were within 1% of the cloud's radius and 1°, and "Try beacon" always named the sharpest.
+- 700 drawn placings, drags, cancelled drags, throws, nudges, weighings, removals, undos and redos,
+  against a model. The masses, the chosen one and the save agreed after each.
+- 24 numbers round the rim, bunched and scattered, in four windows. None overlapped or was cut off,
+  and each of 288 presses chose its own pass.
+- Storage that's blocked, or full, with a visit to another tab. Back and Forward between links, and
+  Back to an unanswered "Leave this cloud?". A clipboard that refuses the link.
+- Keys after the focused button is disabled, and digits by Shift or the number pad. A dialog opened
+  in the middle of a drag, and Enter held on "New cloud". On a Russian layout the key in A's place
+  adds no mass, though Ctrl+Z works.
+- 100 new clouds in one tab, with no growth in nodes or listeners, and under 1 MB in the JS heap.
+
+Other browsers, real phones and screen readers still haven't been tried, though every control has a
+name in Chromium's accessibility tree.
