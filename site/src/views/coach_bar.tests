@@ -177,3 +177,35 @@ test "with no evidence, the right guess is shown and questioned just as a wrong 
   tab.click("Blow the dust away")
   expect tab.has_text(css("dialog"), "The evidence doesn't back your trial masses yet")
 }
+
+test "a guess isn't made final unasked while the beacon that will refute it is inside" {
+  tab = open_game()
+  send(tab, 130, 10, 18)
+  send(tab, 130, 20, 15)
+  wait(2s)
+  place(tab, 20.0, 30.0, 1)
+  send(tab, 179, 20, 12)
+  tab.click("Beacon 1")
+  expect_strip(tab, "Every pass matches so far, but beacon 3 is still inside.")
+  wait(6s)
+  expect tab.texts(css(".gauge")) == ["80% fit 2 of 3 matched"]
+}
+
+test "the advice names the first beacon that's inside, and the guess is ready once all are out" {
+  set_time_limit(120s)
+  tab = open_game(address: "/?cloud=spark-4")
+  send(tab, 90, 0, 20)
+  send(tab, 180, 20, 20)
+  send(tab, 270, 10, 8)
+  wait(6s)
+  place(tab, 40.0, 50.0, 7)
+  expect tab.is_visible(css(".gale.ready"))
+  send(tab, 0, 0, 6)
+  send(tab, 45, 0, 6)
+  expect_strip(tab, "Beacon 5 is somewhere in the dust…")
+  tab.click("Beacon 1")
+  expect_strip(tab, "Every pass matches so far, but beacon 4 is still inside.")
+  wait(6s)
+  expect tab.texts(css(".gauge small")) == ["5 of 5 matched"]
+  expect_strip(tab, ready)
+}
