@@ -29,15 +29,18 @@ pub fn planet_count(level: Level) -> Text {
 }
 
 // A pass that's set aside is still evidence, so it counts here like any other.
-pub fn Progress.is_ready(self) -> Bool {
-  spec is_match =
+spec fn Progress.is_backed_so_far(self) -> Bool {
+  is_match =
     (every it in @passes { it.fit() is none or it.fit() == 100 }) and @chosen_pass()?.fit() == 100
-  spec exits = @passes.count(it => it.pass.seen is some(:emerged(_)))
-  claim result
-    == (is_match
-      and @level.fewest <= @trial_count <= @level.most
-      and (exits >= 2 * @trial_count or @beacons_left <= 0)
-      and @has_rival == false)
+  exits = @passes.count(it => it.pass.seen is some(:emerged(_)))
+  is_match
+    and @level.fewest <= @trial_count <= @level.most
+    and (exits >= 2 * @trial_count or @beacons_left <= 0)
+    and @has_rival == false
+}
+
+pub fn Progress.is_ready(self) -> Bool {
+  claim result == (@is_backed_so_far() and every it in @passes { it.pass.seen is not none })
 
   @standing() is :ready
 }
@@ -61,6 +64,14 @@ pub fn Progress.advice(self) -> Text {
   claim if @chosen_pass() is some(chosen) and @set_aside.has(chosen.pass.number) {
     result.starts_with("Beacon {chosen.pass.number} is set aside.")
       or every it in @passes { it.fit() is none or it.fit() == 100 }
+  }
+
+  claim every first in @passes {
+    if @is_backed_so_far() and first.pass.seen is none and every it in @passes {
+      it.pass.seen is not none or it.pass.number >= first.pass.number
+    } {
+      result == "Every pass matches so far, but beacon {first.pass.number} is still inside."
+    }
   }
 
   test_it = if @beacons_left > 0 { " Test it with a slow beacon from another side." } else { "" }

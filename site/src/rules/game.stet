@@ -1,5 +1,6 @@
 // One survey of one cloud. It gives out its planets only through `revealed_planets`, and what
 // became of its beacons only through `readings`.
+import ./advice { Progress }
 import ./cloud { Cloud, CloudId, Level }
 import ./guess { Guess, Hold }
 import ./layout { Layout }
@@ -221,6 +222,20 @@ pub proof fn no_wait_is_cut_short(game: Game, voyages: [Voyage]) {
     if is_early(game, voyage) {
       any kept in game.unfinished(voyages) { identical(kept, voyage) }
     }
+  }
+}
+
+// A guess is never called ready while there's news to come, which might refute it.
+pub proof fn nothing_is_ready_before_the_news(
+  game: Game,
+  voyages: [Voyage],
+  guess: Guess,
+  progress: Progress,
+) {
+  require game.has_sent(voyages)
+  require identical(progress.passes, guess.compare(game.readings(game.awaited(voyages))))
+  claim every voyage in voyages {
+    if is_early(game, voyage) { not progress.is_ready() }
   }
 }
 

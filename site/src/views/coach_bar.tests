@@ -84,8 +84,16 @@ fn expect_strip(tab: BrowserTab, advice: Str) {
   expect tab.is_visible(css(".verdict")) == is_ready
 }
 
+// A beacon that's inside holds back a ready guess, and changes nothing for any other.
+fn expect_strip_while_waiting(tab: BrowserTab, case: Case, advice: Str) {
+  send(tab, 0, 0, 4)
+  tab.click("Beacon 1")
+  waiting = "Every pass matches so far, but beacon {case.heard.size + 1} is still inside."
+  expect_strip(tab, if advice == ready { waiting } else { advice })
+}
+
 test "the advice, the button and its question follow the model, on any level" {
-  set_time_limit(240s)
+  set_time_limit(480s)
   tab = open_game()
   var rng = random.new(11), given = Set<Text>()
   for level in Level.all {
@@ -97,6 +105,8 @@ test "the advice, the button and its question follow the model, on any level" {
         load(tab, case, set_aside: List.filled_by(case.heard.size, index => index + 1))
         expect tab.is_visible("No passes in use") and tab.texts(css(".coach p")) == [advice]
         expect tab.is_visible(css(".gale.ready")) == (advice == ready)
+        load(tab, case)
+        expect_strip_while_waiting(tab, case, advice)
         load(tab, case)
         expect_strip(tab, advice)
         given.add(advice)
