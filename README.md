@@ -83,11 +83,13 @@ A guess is *ready* when:
 - every pass that has been heard of matches, and the chosen pass is one of those;
 - the number of masses suits the level;
 - there are two exits for each mass, or no beacons are left;
-- and it has no rival.
+- it has no rival;
+- and no beacon is still inside.
 
 Only then does the advice say to blow the dust away, and only then is the button green, with no
 question. A pass that's set aside still counts for all of this, so the gauge can read 100% for a
-guess that isn't ready.
+guess that isn't ready. If only the wait stands in the way, the advice names the lowest-numbered
+beacon that's inside, as in "Every pass matches so far, but beacon 3 is still inside."
 
 **A ready guess can still be wrong.** A guess that's further off can still fit, such as one with a
 mass two steps away or with two masses changed, and nothing looks for those.
@@ -155,6 +157,8 @@ Being ready:
 - The search for a rival finds one just when there is one.
 - A guess is ready just when it meets the conditions in "When a guess is ready", whatever is set
   aside, and the advice says to blow the dust away just then. Ready doesn't mean right.
+- No guess is ready while a tab waits for a beacon's news. If nothing else stands in the way, the
+  advice names the lowest-numbered beacon that's inside.
 - The button blows the dust away only after a guess was found ready, or you said yes to a question.
   That it's the same guess and the right question, and that no other move clears the dust, are only
   tested.
@@ -191,7 +195,7 @@ comes out. It's proved that no cloud can be made without passing that check.
   never says to try it, its toggle and key, and that it's saved.
 - The log's figures, the main marks on the canvas, the advice and the verdict's wording.
   For a matching guess, the advice, the button and its question are compared with a plain model, on
-  drawn surveys of every level.
+  drawn surveys of every level, with and without a beacon inside.
 - The guess that's judged is the one on show, since a mass in hand is put down first.
 - Dragging, interrupted gestures, double clicks, keys, undo, saving, two tabs and links.
 - The masthead is clear of the rim's numbers, and the advice strip and the log hold their text.
@@ -210,7 +214,8 @@ it was before the beams allowed for other masses. No test would notice if that c
 - An exit includes its direction. A pass matches within 1% of the cloud's radius, 1°, 0.1 km/s and
   0.1 days, or if both the real beacon and the predicted one are lost.
 - The search for a rival waits while a mass is carried away from its site. Meanwhile the guess isn't
-  ready, and if nothing else stands in its way, the advice asks for the mass to be put down.
+  ready, and if nothing else stands in its way but a beacon that's inside, the advice asks for the
+  mass to be put down.
 - Two turns tie if the advice would give them the same figure, to a tenth of a degree.
 - A mass that's being carried is still the chosen one, even outside the cloud, until it's let go.
   While the dust blows away, the beams fade where they were.
@@ -225,7 +230,8 @@ it was before the beams allowed for other masses. No test would notice if that c
 - "Beacon 4 is set aside." also replaces "Beacon 4 matches, but some others don't". The advice about
   every pass stays, and so does the prompt to place a first mass.
 - The wait for a beacon isn't saved, so a reload or a change from another tab ends it, and the other
-  tabs show its outcome at once. That tells the player nothing more than waiting would.
+  tabs show its outcome at once. That tells the player nothing more than waiting would. Such a tab
+  has all the news, so a guess can be ready there.
 - All of a browser's tabs share one survey. A change from another tab clears Undo, and puts the aim
   back to the last beacon's. Setting a pass aside or bringing it back is the exception: the other
   tabs keep their Undo, aim and chosen pass, and their waits for any other beacons.

@@ -18,7 +18,7 @@ pub data Progress {
 }
 
 // How far a guess has got. Each of these has passed the checks before it.
-type Standing = unmatched | miscounted | rivaled | lucky | unsearched | ready
+type Standing = unmatched | miscounted | rivaled | lucky | unsearched | waiting(beacon: Int) | ready
 
 // Fewer exits than this for each trial mass can match by luck.
 const exits_per_mass = 2
@@ -52,7 +52,9 @@ fn Progress.standing(self) -> Standing {
   if @has_rival == true { return :rivaled }
   exits = @passes.count(it => it.pass.seen is some(:emerged(_)))
   if exits < exits_per_mass * @trial_count and @beacons_left > 0 { return :lucky }
-  if @has_rival is none { :unsearched } else { :ready }
+  if @has_rival is none { return :unsearched }
+  inside = @passes.filter(it => it.pass.seen is none)
+  if inside.min_by(it => it.pass.number) is some(it) { :waiting(it.pass.number) } else { :ready }
 }
 
 fn Progress.chosen_pass(self) -> read Comparison? {
@@ -81,6 +83,7 @@ pub fn Progress.advice(self) -> Text {
     :rivaled => "Every pass matches, but so would a guess close to yours.{test_it}"
     :lucky => "Every pass matches, but that may be luck.{test_it}"
     :unsearched => "Every pass matches. Put the mass down to check your guess."
+    :waiting(beacon) => "Every pass matches so far, but beacon {beacon} is still inside."
     :ready => "Every pass matches. Blow the dust away when you're ready."
   }
 }
