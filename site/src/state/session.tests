@@ -1,6 +1,6 @@
 import test_tabs { BrowserTab, css, wait }
 import ../helpers {
-  cloud_name, color_at, open_game, place, point_at, press_at, solve_first_cloud, trials_of,
+  cloud_name, color_at, open_game, place, point_at, press_at, send, solve_first_cloud, trials_of,
 }
 
 with test_tabs
@@ -160,6 +160,47 @@ test "a link never wipes a survey without asking" {
   tab.visit("/?cloud=twins-4")
   tab.click("Leave")
   expect tab.is_visible("12 beacons left")
+}
+
+fn expect_fresh(tab: BrowserTab, beacons: Int) {
+  expect tab.texts(css(".supply")) == ["{beacons} beacons left"] and trials_of(tab).is_empty()
+  expect tab.count(css(".sent, .verdict, dialog")) == 0 and tab.is_enabled("Send beacon")
+  expect color_at(tab, 50.0, 20.0).a == 255
+}
+
+test "a cloud's own link keeps its survey while the dust is there, and then starts afresh" {
+  set_time_limit(120s)
+  tab = open_game(address: "/?cloud=deep-77")
+  send(tab, 270, 0, 18)
+  place(tab, 0.0, 0.0, 5)
+  tab.visit("/?cloud=deep-77")
+  expect tab.count(css(".sent")) == 1 and trials_of(tab) == ["5 at H8"]
+  expect tab.count(css("dialog")) == 0
+
+  tab.click("Blow the dust away")
+  tab.click("Blow it away")
+  tab.reload()
+  other = open_game()
+  for shown in [tab, other] { expect shown.is_visible("The dust kept its secret") }
+
+  tab.visit("/?cloud=deep-77")
+  for shown in [tab, other] { expect_fresh(shown, 24) }
+}
+
+test "a solved cloud can be played again by its link, and is still counted once" {
+  set_time_limit(120s)
+  tab = open_game()
+  solve_first_cloud(tab)
+  tab.visit("/?cloud=spark-3")
+  expect_fresh(tab, 8)
+  tab.click("New cloud")
+  expect tab.texts(css(".level .earned")) == ["★ 1 solved"]
+  tab.click("Cancel")
+
+  solve_first_cloud(tab)
+  expect tab.is_visible("Exactly right")
+  tab.click("New cloud")
+  expect tab.texts(css(".level .earned")) == ["★ 1 solved"]
 }
 
 // These are all the ways in which the page comes to ask before it does something for good.
