@@ -1,7 +1,11 @@
+import json
 import test_tabs { BrowserTab, css, wait }
 import ../helpers {
   cloud_name, color_at, open_game, place, point_at, press_at, send, solve_first_cloud, trials_of,
 }
+import ../rules/layout { Site }
+import ../rules/notebook { Trial }
+import ../rules/physics { Launch }
 
 with test_tabs
 
@@ -201,6 +205,47 @@ test "a solved cloud can be played again by its link, and is still counted once"
   expect tab.is_visible("Exactly right")
   tab.click("New cloud")
   expect tab.texts(css(".level .earned")) == ["★ 1 solved"]
+}
+
+fn survey_of(id: CloudId, has_pass: Bool, has_mass: Bool, is_revealed: Bool) -> Notebook {
+  launches = List.filled(if has_pass { 1 } else { 0 }, Launch { bearing: 90, angle: 0, speed: 18 })
+  trials = List.filled(if has_mass { 1 } else { 0 }, Trial { site: Site { x: 1, y: 2 }, mass: 4 })
+  Notebook { id, launches, trials, is_revealed }
+}
+
+fn expect_survey(tab: BrowserTab, wanted: Notebook) {
+  expect tab.stored(:local, "survey") == json.encode(wanted)
+  expect cloud_name(tab).starts_with("{wanted.id.level.title} no. {wanted.id.number} ")
+  expect tab.count(css(".sent")) == wanted.launches.size
+  expect tab.is_visible(css(".verdict")) == wanted.is_revealed
+  expect tab.is_visible("4 at I10") == (not wanted.trials.is_empty() and not wanted.is_revealed)
+}
+
+test "from any survey, a link leads to its cloud with the dust there, and a reload changes nothing" {
+  set_time_limit(480s)
+  (here, elsewhere) = (CloudId { level: :twins, number: 4 }, CloudId { level: :twins, number: 5 })
+  (has_pass, is_revealed, linked) = (each(false, true), each(false, true), each(here, elsewhere))
+  (tab, other) = (open_game(), open_game())
+  for has_mass in [false, true] {
+    before = survey_of(here, has_pass, has_mass, is_revealed)
+    tab.store(:local, "survey", json.encode(before))
+    tab.reload()
+    for shown in [tab, other] { expect_survey(shown, before) }
+
+    // Only evidence about another cloud is asked about, and only while its dust is there.
+    tab.visit("/?cloud={linked.code()}")
+    is_asked = linked != here and has_pass and not is_revealed
+    expect tab.is_visible("Leave this cloud?") == is_asked
+      and tab.is_visible(css("dialog")) == is_asked
+    if is_asked {
+      expect_survey(other, before)
+      tab.click("Leave")
+    }
+
+    after = if linked == here and not is_revealed { before } else { Notebook { id: linked } }
+    for shown in [tab, other] { expect_survey(shown, after) }
+    expect tab.address() == "/"
+  }
 }
 
 // These are all the ways in which the page comes to ask before it does something for good.
