@@ -197,7 +197,8 @@ comes out. It's proved that no cloud can be made without passing that check.
   For a matching guess, the advice, the button and its question are compared with a plain model, on
   drawn surveys of every level, with and without a beacon inside.
 - The guess that's judged is the one on show, since a mass in hand is put down first.
-- Dragging, interrupted gestures, double clicks, keys, undo, saving, two tabs and links.
+- Dragging, interrupted gestures, double clicks, keys, undo, saving, two tabs and links. That a
+  cloud's own link never loses an unfinished survey is tried with and without a pass and a mass.
 - The masthead is clear of the rim's numbers, and the advice strip and the log hold their text.
   That's measured in sixteen windows from 320 pixels wide, with Chromium's default fonts.
 
@@ -242,7 +243,9 @@ it was before the beams allowed for other masses. No test would notice if that c
   as a dialog's button, since that's the rest of a double click.
 - Once a key has removed or moved the mass in hand, that drag moves nothing, even after an Undo.
 - Undo and Redo also bring back which mass was chosen.
-- A cloud whose planets have been seen may be played again by its link, and counts if it's solved.
+- Once the dust is gone, a cloud's own link starts a fresh survey of it in every tab, without
+  asking. Until then that link keeps the survey, and a reload always does. A cloud that's played
+  again counts if it's solved, and a solved cloud stays counted, once.
 - Leaving a cloud asks first only if a beacon has been sent, so trial masses alone go unasked.
 
 ## The code

@@ -35,15 +35,16 @@ task arrive {
   if router.query("cloud") is some(code) { await follow_link(code) }
 }
 
+// A cloud's own link keeps its survey while the dust is there, and after that starts a fresh one.
 fn follow_link(code: Text) {
   match read_code(code) {
     none => toasts.show("That link doesn't name a cloud.", kind: :warning)
-    some(id) => if id != survey.current.id() { switch_to(id) }
+    some(id) => if id != survey.current.id() or survey.current.is_revealed { switch_to(id) }
   }
 
   await until not switch_to.running
 
-  // Otherwise a reload would go back to the link's cloud, long after it was left.
+  // Otherwise a reload would wipe a verdict, or go back to the link's cloud long after it was left.
   router.replace("/")
 }
 

@@ -221,7 +221,7 @@ fn expect_survey(tab: BrowserTab, wanted: Notebook) {
   expect tab.is_visible("4 at I10") == (not wanted.trials.is_empty() and not wanted.is_revealed)
 }
 
-test "from any survey, a link leads to its cloud with the dust there, and a reload changes nothing" {
+test "from any survey, a link leads to its cloud with the dust there, and a reload keeps it all" {
   set_time_limit(480s)
   (here, elsewhere) = (CloudId { level: :twins, number: 4 }, CloudId { level: :twins, number: 5 })
   (has_pass, is_revealed, linked) = (each(false, true), each(false, true), each(here, elsewhere))
