@@ -41,6 +41,28 @@ def check_bar(tab):
     check("the bar's percent", round(100 * filled / len(row)), 30)
 
 
+# Each of these is one way in the first survey below, and the other way in the second.
+two_way_parts = {
+    "a chosen pass": "[aria-label='Beacon 2']",
+    "a pass that's set aside": "[aria-label='Set aside beacon 1']",
+    "a chosen mass": ".trial",
+    "a chosen weight": "[aria-label='Mass 6']",
+    "a ready guess's button": ".gale",
+    "a full bar": ".gauge-track",
+}
+
+
+def check_two_way_parts(tab):
+    launches = [(270, 0, 16), (0, 10, 10), (90, 0, 20)]
+    tab.load(launches[:2], [(-5, 2, 6)])
+    before = {name: sum(tab.picture(it), []) for name, it in two_way_parts.items()}
+    tab.load(launches, [(-5, 2, 6), (0, 0, 9)], set_aside=[1])
+    for name, selector in two_way_parts.items():
+        after = sum(tab.picture(selector), [])
+        changed = sum(distance(*pair) > 100 for pair in zip(before[name], after, strict=True))
+        check(f"{name} stands out", changed > len(after) / 4, True)
+
+
 with open_tab() as tab:
     for theme, (forced, scheme) in themes.items():
         tab.set_media({
@@ -50,5 +72,6 @@ with open_tab() as tab:
         })
         check_stars(tab)
         check_bar(tab)
+        check_two_way_parts(tab)
 
 raise SystemExit("\n".join(faults) or 0)
