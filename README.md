@@ -7,6 +7,7 @@ pages are experimental, and has only been tried in Chromium.
     stet run --watch    # serves it at http://127.0.0.1:8080
     stet prove          # proves the claims
     stet test           # runs the tests, many of them in Chromium
+    stet test --scripts # also runs those in test/, which need Python 3 and Chromium
     stet release        # writes the site to site/dist
 
 After a change to the physics or to how clouds are made, check that no cloud has changed. It takes
@@ -199,6 +200,9 @@ comes out. It's proved that no cloud can be made without passing that check.
 - The guess that's judged is the one on show, since a mass in hand is put down first.
 - Dragging, interrupted gestures, double clicks, keys, undo, saving, two tabs and links. That a
   cloud's own link never loses an unfinished survey is tried with and without a pass and a mass.
+- With forced colors, dark or light, and without them: the stars' shapes, the gauge's bar, and that
+  a ready guess's button, a pass that's set aside and the chosen pass, mass and weight stand out.
+  test/forced_colors reads those off the screen, in Chromium's emulation of a contrast theme.
 - The masthead is clear of the rim's numbers, and the advice strip and the log hold their text.
   That's measured in sixteen windows from 320 pixels wide, with Chromium's default fonts.
 
@@ -222,7 +226,9 @@ it was before the beams allowed for other masses. No test would notice if that c
   While the dust blows away, the beams fade where they were.
 - The dotted white preview of the next beacon isn't a pass's path, so Other paths leaves it alone.
 - Two stars need a trial mass within a step of every planet, and none left over. One star needs that
-  for any planet.
+  for any planet. An earned star is solid, and the rest are hollow.
+- With forced colors, the gauge's bar, a ready guess's button and the chosen pass's number in the
+  log have the theme's highlight color.
 - The grid's letters run along its top, and its numbers down its left. A cloud as small as a phone's
   shows every other one, and one gives way to a beacon's number or the chosen mass's name.
 - Revealed planets are drawn larger than life, so a near miss can seem to graze one.

@@ -173,7 +173,7 @@ body, .observatory { background: var(--space) }
 
 .verdict ul { display: grid; gap: 0.25rem; margin: 0; padding: 0 }
 .verdict li { display: flex; justify-content: space-between; margin: 0 }
-.stars { font-size: 1.5rem; color: #45425f; white-space: nowrap }
+.stars { font-size: 1.5rem; color: #8886b0; white-space: nowrap }
 .earned { color: var(--seen); text-shadow: 0 0 0.8rem #ffc46b99 }
 .missed { color: #ff8296 }
 
@@ -236,6 +236,19 @@ dialog h2 { font: 1.5rem var(--font-heading); letter-spacing: 0 }
 dialog.help { width: min(40rem, 100vw - 2rem); max-width: none }
 .help li + li { margin-top: 0.5rem }
 .help h2 { outline: 0 }
+
+/* A contrast theme would hide the backgrounds that these are read by, so they get its own color. */
+@media (forced-colors: active) {
+  .gauge-track { outline: 1px solid CanvasText }
+
+  .gauge-track div, .gale.ready, .pass-number[aria-pressed="true"] {
+    forced-color-adjust: none;
+    background: Highlight;
+    color: HighlightText;
+    outline-color: CanvasText;
+    box-shadow: none;
+  }
+}
 
 /* Smaller screens */
 

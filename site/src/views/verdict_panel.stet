@@ -12,7 +12,9 @@ pub view VerdictPanel(outcome: Verdict) {
     <header>
       <h2>{headline(outcome.stars)}</h2>
       <span class="stars" role="img" aria-label="{outcome.stars} of 3 stars">
-        for star in 1..=3 { <span class.earned={star <= outcome.stars}>"★"</span> }
+        for star in 1..=3 {
+          if star <= outcome.stars { <span class="earned">"★"</span> } else { <span>"☆"</span> }
+        }
       </span>
     </header>
     <ul>
