@@ -217,10 +217,33 @@ test "setting aside the passes that miss fills the gauge, but doesn't make a gue
   tab.press("x")
   tab.click("Beacon 1")
   expect gauge_of(tab) == ["100% fit", "2 of 2 matched, 1 set aside"]
-  expect advice_in(tab) == "Beacon 1 matches, but some others don't. Choose one to study it."
+  expect advice_in(tab) == "Beacon 1 matches, but beacon 3, which is set aside, doesn't."
   expect not tab.is_visible(css(".gale.ready"))
   tab.click("Blow the dust away")
   expect tab.has_text(css("dialog"), "The evidence doesn't back your trial masses yet")
+}
+
+test "the advice sends the player to study a miss only while one is in use" {
+  set_time_limit(120s)
+  tab = open_game()
+  send(tab, 130, 10, 18)
+  send(tab, 130, 20, 15)
+  place(tab, 20.0, 30.0, 1)
+  send(tab, 270, 0, 16)
+  send(tab, 179, 20, 12)
+  wait(6s)
+  toggle(tab, [4])
+  tab.click("Beacon 1")
+  expect gauge_of(tab)[0] == "77% fit"
+  expect advice_in(tab) == "Beacon 1 matches, but some others don't. Choose one to study it."
+
+  toggle(tab, [3])
+  expect gauge_of(tab) == ["100% fit", "2 of 2 matched, 2 set aside"]
+  expect advice_in(tab) == "Beacon 1 matches, but beacon 3, which is set aside, doesn't."
+  tab.click("Blow the dust away")
+  tab.click("Keep looking")
+  tab.click("Beacon 3")
+  expect advice_in(tab) == "Beacon 3 is set aside."
 }
 
 test "a ready guess stays ready, even if the pass that rules out its rivals is set aside" {
