@@ -76,6 +76,25 @@ pub fn Progress.advice(self) -> Text {
     }
   }
 
+  // A pass that matches sends the player to study a miss only if one is in use.
+  spec misses = @passes.filter(it => it.fit() is some(fit) and fit < 100)
+  claim if @chosen_pass() is some(chosen)
+      and chosen.fit() == 100
+      and not @set_aside.has(chosen.pass.number) {
+    matches_but = "Beacon {chosen.pass.number} matches, but"
+    if any it in misses { not @set_aside.has(it.pass.number) } {
+      result.starts_with("{matches_but} some others don't. Choose one to study it.")
+    } else {
+      every first in misses {
+        if every it in misses { it.pass.number >= first.pass.number } {
+          result.starts_with(
+            "{matches_but} beacon {first.pass.number}, which is set aside, doesn't."
+          )
+        }
+      }
+    }
+  }
+
   test_it = if @beacons_left > 0 { " Test it with a slow beacon from another side." } else { "" }
   match @standing() {
     :unmatched => @advice_before_match()
