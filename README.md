@@ -66,6 +66,9 @@ beacon that's still inside can't be set aside. While a pass is set aside:
   aside, the bar is empty and the figure reads "No passes in use";
 - the advice never says to try it, and says "Beacon 7 is set aside." in place of its report on it.
 
+If every pass that misses is set aside, the advice about a pass that matches names the
+lowest-numbered miss, as in "Beacon 1 matches, but beacon 3, which is set aside, doesn't."
+
 Nothing is lost: once it's back, all is as if it had never been set aside. It never changes a pass's
 figures or fit, where another's beam lies, the beacons left or the verdict.
 
@@ -143,6 +146,8 @@ The gauge, and setting a pass aside:
 - Sending a beacon or changing the trial masses leaves a pass set aside. Blowing the dust away
   brings every pass back.
 - If the chosen pass is set aside, the advice says so, unless every pass matches.
+- If the chosen pass is in use and matches, and a pass in use misses, the advice says to choose one
+  to study. If there are misses and all are set aside, it names the lowest-numbered one instead.
 
 The beams:
 

@@ -120,10 +120,7 @@ fn Progress.report(self, comparison: Comparison) -> Text {
   name = "Beacon {pass.number}"
   if @set_aside.has(pass.number) { return "{name} is set aside." }
   seen = pass.seen else return "{name} is somewhere in the dust…"
-  if comparison.fit() == 100 {
-    return "{name} matches, but some others don't. Choose one to study it."
-  }
-
+  if comparison.fit() == 100 { return "{name} matches, but {@what_misses()}" }
   :emerged(exit) = seen else return "{name} never came out. It hit a planet, or was trapped."
   subject = if @has_other_masses {
     "Allowing for your other masses, beacon {pass.number}"
@@ -141,6 +138,16 @@ fn Progress.report(self, comparison: Comparison) -> Text {
 
   try_it = if sharpest(@beams) is some(best) { " Try beacon {best.number}." } else { "" }
   "{subject} points to no one place.{try_it}"
+}
+
+fn Progress.what_misses(self) -> Text {
+  misses = @passes.filter(it => it.fit() is some(fit) and fit < 100)
+  if misses.all(it => @set_aside.has(it.pass.number))
+      and misses.min_by(it => it.pass.number) is some(first) {
+    return "beacon {first.pass.number}, which is set aside, doesn't."
+  }
+
+  "some others don't. Choose one to study it."
 }
 
 fn bent(turn: F64) -> Text {
