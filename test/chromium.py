@@ -37,8 +37,12 @@ def open_tab(*flags):
         try:
             yield Tab(browser, f"http://127.0.0.1:{server.server_port}")
         finally:
-            os.killpg(browser.pid, signal.SIGKILL)
-            browser.wait()
+            # Chromium tidies up and quits when its pipe is closed.
+            browser.stdin.close()
+            try:
+                browser.wait(20)
+            except subprocess.TimeoutExpired:
+                os.killpg(browser.pid, signal.SIGKILL)
 
 
 def eventually(condition, complaint):
@@ -64,7 +68,7 @@ class Tab:
         self.browser.stdin.flush()
         while True:
             while b"\0" not in self.unread:
-                self.unread += self.browser.stdout.read1() or sys.exit("Chromium has gone")
+                self.unread += self.browser.stdout.read1(1 << 20) or sys.exit("Chromium has gone")
             text, self.unread = self.unread.split(b"\0", 1)
             reply = json.loads(text)
             if reply.get("id") == self.calls:

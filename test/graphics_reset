@@ -18,7 +18,7 @@ def reset_graphics(tab):
 
 
 def is_opaque(tab):
-    """Reads a copy, since a canvas that's often read is taken off the GPU."""
+    """Reads a square inside the rim. It reads a copy, or the canvas would be taken off the GPU."""
     return tab.run("""(() => {
       const canvas = document.querySelector("canvas")
       const pen = new OffscreenCanvas(300, 300).getContext("2d", { willReadFrequently: true })
@@ -35,5 +35,32 @@ def check_moving_dust(tab):
     eventually(lambda: is_opaque(tab), "the dust didn't come back")
 
 
+def all_shown(tab):
+    text = tab.run("document.body.innerText + localStorage.getItem('survey')")
+    return text, tab.picture("canvas")
+
+
+def check_still_pictures(tab):
+    """With reduced motion, every pixel has to be as it was, whatever drew it."""
+    tab.set_media({"prefers-reduced-motion": "reduce"})
+    for survey in [
+        {"launches": [(270, 0, 16)]},
+        {"launches": [(270, 0, 16), (0, 10, 10)], "trials": [(-4, 2, 5)], "set_aside": [1]},
+        {"launches": [(270, 0, 16)], "trials": [(-4, 2, 5)], "is_revealed": True},
+    ]:
+        tab.load(**survey)
+        before = all_shown(tab)
+        for _ in range(2):
+            reset_graphics(tab)
+            eventually(lambda: all_shown(tab) == before, f"the picture changed for {survey}")
+
+    # The dust was gone for those last resets, and now another tab plays the cloud again.
+    assert not is_opaque(tab)
+    tab.run("""localStorage.setItem("survey", '{"id":{"level":"spark","number":3}}')
+      dispatchEvent(new Event("pageshow"))""")
+    eventually(lambda: is_opaque(tab), "the fresh survey has no dust")
+
+
 with open_tab(*gpu_flags) as tab:
+    check_still_pictures(tab)
     check_moving_dust(tab)
