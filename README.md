@@ -208,6 +208,8 @@ comes out. It's proved that no cloud can be made without passing that check.
 - With forced colors, dark or light, and without them: the stars' shapes, the gauge's bar, and that
   a ready guess's button, a pass that's set aside and the chosen pass, mass and weight stand out.
   test/forced_colors reads those off the screen, in Chromium's emulation of a contrast theme.
+- After the browser resets its graphics, the picture comes back as it was, with its dust or without,
+  and the survey is unchanged. test/graphics_reset crashes Chromium's GPU process to see that.
 - The masthead is clear of the rim's numbers, and the advice strip and the log hold their text.
   That's measured in sixteen windows from 320 pixels wide, with Chromium's default fonts.
 

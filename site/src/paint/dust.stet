@@ -44,7 +44,11 @@ pub fn make_texture(id: CloudId) -> HTMLCanvasElement {
   texture.width = texture_size
   texture.height = texture_size
   if texture.get_context("2d") is some(pen) {
-    pen.put_image_data(ImageData(Uint8ClampedArray(pixels), texture_size), 0, 0)
+    image = ImageData(Uint8ClampedArray(pixels), texture_size)
+    pen.put_image_data(image, 0, 0)
+
+    // A canvas comes back blank when the browser resets its graphics.
+    texture.on_contextrestored(_ => pen.put_image_data(image, 0, 0))
   }
 
   texture
