@@ -25,7 +25,9 @@ about six minutes on four cores.
 3. Blow the dust away, to see the planets and the paths that your beacons really took.
 
 There are four levels, with one to five planets. The **?** button has the rest, including the keys.
-Your survey is saved in the browser, and the link button gives a friend the same cloud.
+Your survey is saved in the browser, and the link button gives a friend the same cloud. A reload
+may change which mass is chosen, and so move the beams. A phone that's under 640 pixels wide when
+it's held sideways gets a tiny cloud, and is better held upright.
 
 ## The gold beams
 
