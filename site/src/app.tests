@@ -1,6 +1,6 @@
 import json
 import test_tabs { BoundingBox, BrowserTab, css, wait }
-import ./helpers { color_at, open_game, place, send }
+import ./helpers { blow_dust_anyway, color_at, open_game, place, send }
 import ./rules/camera { Camera }
 import ./rules/cloud { Cloud, CloudId }
 import ./rules/notebook { Notebook, Trial }
@@ -140,8 +140,7 @@ test "no text overlaps or is cut off in any window, with the longest names, advi
       expect tab.has_text(css(".coach p"), "close to yours. Test it")
     }
     2 => {
-      tab.click("Blow the dust away")
-      tab.click("Blow it away")
+      blow_dust_anyway(tab)
       expect tab.is_visible("Next cloud: First light")
     }
     3 => {

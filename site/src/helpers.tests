@@ -1,4 +1,5 @@
-import test_tabs { BrowserTab, TestColor, css, open_tab, wait }
+// The tools that the tests share.
+import test_tabs { BoundingBox, BrowserTab, TestColor, css, open_tab, wait }
 import ./rules/layout { Layout, Site }
 
 // Each mass is written as (x, y, mass).
@@ -24,22 +25,37 @@ pub fn send(tab: BrowserTab, bearing: Int, angle: Int, speed: Int) {
 }
 
 // Converts a point in the cloud's units to pixels on the canvas, in a window of the usual size.
-pub fn pixel_of(tab: BrowserTab, x: F64, y: F64) -> (F64, F64) {
-  box = tab.bounding_box(css("canvas"))
-  scale = (box.height / 2.0 - 64.0) / 100.0
-  (box.width / 2.0 + x * scale, box.height / 2.0 + y * scale)
+fn pixel_in(canvas: BoundingBox, x: F64, y: F64) -> (F64, F64) {
+  scale = (canvas.height / 2.0 - 64.0) / 100.0
+  (canvas.width / 2.0 + x * scale, canvas.height / 2.0 + y * scale)
 }
 
-pub fn color_at(tab: BrowserTab, x: F64, y: F64) -> TestColor {
-  wait(300ms)
-  (left, top) = pixel_of(tab, x, y)
-  tab.color_at(css("canvas"), left, top)
+pub fn pixel_of(tab: BrowserTab, x: F64, y: F64) -> (F64, F64) {
+  pixel_in(tab.bounding_box(css("canvas")), x, y)
 }
+
+// Waits for the next frame, and reads all the points from it.
+pub fn colors_at(tab: BrowserTab, points: [(F64, F64)]) -> List<TestColor> {
+  wait(300ms)
+  canvas = tab.bounding_box(css("canvas"))
+  points.map(((x, y)) => {
+    (left, top) = pixel_in(canvas, x, y)
+    tab.color_at(css("canvas"), left, top)
+  })
+}
+
+pub fn color_at(tab: BrowserTab, x: F64, y: F64) -> TestColor { colors_at(tab, [(x, y)])[0] }
 
 pub const gold = TestColor { r: 0xff, g: 0xc4, b: 0x6b, a: 255 }
 pub const red = TestColor { r: 0xff, g: 0x82, b: 0x96, a: 255 }
 pub const green = TestColor { r: 0x8d, g: 0xff, b: 0xb8, a: 255 }
 pub const blue = TestColor { r: 0x7f, g: 0xe3, b: 0xff, a: 255 }
+
+pub fn advice_in(tab: BrowserTab) -> Text { tab.texts(css(".coach p")).join("") }
+
+pub fn gauge_of(tab: BrowserTab) -> List<Text> { tab.texts(css(".gauge :is(b, small)")) }
+
+pub fn chosen_pass_in(tab: BrowserTab) -> List<Text> { tab.texts(css(".chosen .pass-number")) }
 
 pub fn trials_of(tab: BrowserTab) -> List<Text> { tab.texts(css(".trial")).sorted() }
 
@@ -65,6 +81,17 @@ pub fn place(tab: BrowserTab, x: F64, y: F64, mass: Int) {
 }
 
 pub fn cloud_name(tab: BrowserTab) -> Text { tab.texts(css(".masthead p")).join("") }
+
+// Blows the dust away from a guess that isn't ready, and says yes to the question.
+pub fn blow_dust_anyway(tab: BrowserTab) {
+  tab.click("Blow the dust away")
+  tab.click("Blow it away")
+}
+
+pub fn pick_level(tab: BrowserTab, showing: Str) {
+  tab.click("New cloud")
+  tab.click(css(".level", showing: showing))
+}
 
 pub fn solve_first_cloud(tab: BrowserTab) {
   tab.click("Send beacon")

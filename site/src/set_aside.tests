@@ -1,8 +1,8 @@
 // Setting a pass aside, across the whole page.
 import test_tabs { BrowserTab, TestColor, css, open_blank_tab, wait }
 import ./helpers {
-  color_at, gold, layout_of, open_deep_77, open_game, pixel_of, place, press_at, red, release_at,
-  send, trials_of,
+  advice_in, blow_dust_anyway, chosen_pass_in, color_at, colors_at, gauge_of, gold, layout_of,
+  open_deep_77, open_game, place, press_at, red, release_at, send, trials_of,
 }
 import ./rules/physics { Launch }
 
@@ -18,13 +18,7 @@ fn open_seven_passes() -> BrowserTab {
   tab
 }
 
-fn gauge_of(tab: BrowserTab) -> List<Text> { tab.texts(css(".gauge :is(b, small)")) }
-
 fn bar_of(tab: BrowserTab) -> Text? { tab.attribute(css(".gauge-track div"), "style") }
-
-fn chosen_in(tab: BrowserTab) -> List<Text> { tab.texts(css(".chosen .pass-number")) }
-
-fn advice_in(tab: BrowserTab) -> Text { tab.texts(css(".coach p")).join("") }
 
 fn drag_to_k7(tab: BrowserTab) {
   press_at(tab, 0.0, 0.0)
@@ -37,13 +31,6 @@ fn toggle(tab: BrowserTab, numbers: [Int]) {
 }
 
 fn dimmed_rows(tab: BrowserTab) -> List<Text> { tab.texts(css(".set-aside .pass-number")) }
-
-fn colors_at(tab: BrowserTab, points: [(F64, F64)]) -> List<TestColor> {
-  wait(300ms)
-  (left, top) = pixel_of(tab, 0.0, 0.0)
-  scale = pixel_of(tab, 1.0, 0.0).0 - left
-  points.map(((x, y)) => tab.color_at(css("canvas"), left + x * scale, top + y * scale))
-}
 
 // This is the same cloud with the same masses, and no beacons. The preview only grazes the rim.
 fn open_bare() -> BrowserTab {
@@ -96,7 +83,7 @@ test "X sets the chosen pass aside, and brings it back" {
   expect gauge_of(tab) == ["58% fit", "1 of 6 matched, 1 set aside"]
   expect bar_of(tab) == "width: 58%;"
   expect tab.texts(css(".fit")) == ["0%", "64%", "89%", "100%", "64%", "35%", "0%"]
-  expect chosen_in(tab) == ["7"] and tab.is_visible("17 beacons left")
+  expect chosen_pass_in(tab) == ["7"] and tab.is_visible("17 beacons left")
   expect advice_in(tab) == "Beacon 7 is set aside."
   expect paths_in(tab, bare) == [1, 2, 3, 4, 5, 6]
   tab.press("x")
@@ -135,7 +122,7 @@ test "the other beams stay where they were, and the advice names one of those" {
   for index in 0..3 { expect lit[index] != unlit[index] }
   toggle(tab, [2, 7])
   expect gauge_of(tab) == ["63% fit", "1 of 5 matched, 2 set aside"]
-  expect dimmed_rows(tab) == ["7", "2"] and chosen_in(tab) == ["7"]
+  expect dimmed_rows(tab) == ["7", "2"] and chosen_pass_in(tab) == ["7"]
   expect colors_at(tab, in_beams) == [lit[0], unlit[1], lit[2]]
 
   no_place = "Allowing for your other masses, beacon 3 points to no one place."
@@ -186,8 +173,7 @@ test "once the dust is gone, every pass is back for good" {
   set_time_limit(120s)
   tab = open_seven_passes()
   toggle(tab, [2, 7])
-  tab.click("Blow the dust away")
-  tab.click("Blow it away")
+  blow_dust_anyway(tab)
   tab.press("x")
   expect gauge_of(tab) == ["50% fit", "1 of 7 matched"] and tab.is_visible("Partly found")
   expect colors_at(tab, on_numbers).all(it => it == gold)
@@ -273,7 +259,7 @@ test "on a phone, a finger works the toggle without choosing its pass" {
   for is_set_aside in [true, false] {
     tab.tap("Set aside beacon 1")
     expect tab.attribute("Set aside beacon 1", "aria-pressed") == "{is_set_aside}"
-    expect dimmed_rows(tab).has("1") == is_set_aside and chosen_in(tab) == ["2"]
+    expect dimmed_rows(tab).has("1") == is_set_aside and chosen_pass_in(tab) == ["2"]
   }
 }
 
@@ -328,10 +314,12 @@ test "a pass that's set aside in one tab costs another neither its choice, its a
   one.type("From", "45")
   before = one.screen()
   toggle(other, [2])
-  expect dimmed_rows(one) == ["2"] and chosen_in(one) == ["1"]
+  expect dimmed_rows(one) == ["2"] and chosen_pass_in(one) == ["1"]
   toggle(one, [1])
   toggle(other, [2])
-  expect dimmed_rows(one) == ["1"] and dimmed_rows(other) == ["1"] and chosen_in(other) == ["2"]
+  expect dimmed_rows(one) == ["1"]
+    and dimmed_rows(other) == ["1"]
+    and chosen_pass_in(other) == ["2"]
   toggle(other, [1])
   expect one.screen() == before and one.is_enabled("Undo")
 }

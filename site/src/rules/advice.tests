@@ -1,9 +1,7 @@
 import test_tabs { BrowserTab, css, wait }
-import ../helpers { color_at, open_deep_77, open_game, place, point_at, press_at, send }
+import ../helpers { advice_in, color_at, open_deep_77, open_game, place, point_at, press_at, send }
 
 with test_tabs
-
-fn advice_in(tab: BrowserTab) -> Text { tab.texts(css(".coach p")).join("") }
 
 test "the advice leads a newcomer from the first beacon to the answer" {
   tab = open_game()

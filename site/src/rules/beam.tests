@@ -1,6 +1,7 @@
 import test_tabs { BrowserTab, TestColor, css, wait }
 import ../helpers {
-  color_at, open_deep_77, open_game, place, point_at, press_at, release_at, send, trials_of,
+  blow_dust_anyway, color_at, open_deep_77, open_game, place, point_at, press_at, release_at, send,
+  trials_of,
 }
 import ./vector { Vector }
 
@@ -143,8 +144,7 @@ test "the beams fade where they were, and go with the dust" {
   set_time_limit(120s)
   tab = open_deep_77()
   tab.click("Beacon 2")
-  tab.click("Blow the dust away")
-  tab.click("Blow it away")
+  blow_dust_anyway(tab)
   expect color_at(tab, 34.0, -12.0).g > 90
   wait(4s)
   expect color_at(tab, 45.0, -14.0).a == 0

@@ -1,5 +1,8 @@
 import test_tabs { BrowserTab, css, wait }
-import ../helpers { color_at, gold, open_deep_77, open_game, red, send, trials_of }
+import ../helpers {
+  blow_dust_anyway, color_at, colors_at, gold, open_deep_77, open_game, pick_level, red, send,
+  trials_of,
+}
 
 with test_tabs
 
@@ -23,13 +26,13 @@ test "P leaves only the chosen pass's path and arc, and changes nothing else" {
     (112.0, -8.2), (65.0, 90.0), (-105.0, -37.0), (0.0, 109.5), (-34.0, -103.5), (4.5, -108.0),
     (42.5, 91.5), (50.0, 86.6),
   ]
-  colors = kept.map(((x, y)) => color_at(tab, x, y))
+  colors = colors_at(tab, kept)
   expect colors.count(it => it == gold) == 5 and colors.last() == red
   (words, save) = (tab.texts(css(".coach, tbody")), tab.stored(:local, "survey"))
 
   tab.press("p")
   expect not tab.is_checked(switch) and other_marks(tab) == (false, false)
-  expect kept.map(((x, y)) => color_at(tab, x, y)) == colors
+  expect colors_at(tab, kept) == colors
   expect tab.texts(css(".coach, tbody")) == words and tab.stored(:local, "survey") == save
   tab.click("Beacon 4")
   expect other_marks(tab) == (true, false) and color_at(tab, 50.0, 86.6) != red
@@ -51,8 +54,7 @@ test "the switch and its key agree, and it stays as it's set for a new cloud" {
   tab.key_up("p")
   expect tab.is_checked(switch)
   tab.press("p")
-  tab.click("New cloud")
-  tab.click(css(".level", showing: "Twins"))
+  pick_level(tab, "Twins")
   expect tab.is_visible("12 beacons left") and not tab.is_checked(switch)
 }
 
@@ -62,8 +64,7 @@ test "every true path is shown, whatever the switch says" {
   send(tab, 0, 10, 10)
   send(tab, 270, 0, 16)
   if each(false, true) { tab.click(switch) }
-  tab.click("Blow the dust away")
-  tab.click("Blow it away")
+  blow_dust_anyway(tab)
 
   // Beacon 1 was here on day 13, and beacon 2 is chosen.
   color = color_at(tab, -28.6, 33.5)

@@ -1,6 +1,7 @@
 import test_tabs { css, role, wait }
 import ../helpers {
-  color_at, gold, open_game, pixel_of, place, point_at, press_at, release_at, send,
+  blow_dust_anyway, color_at, gold, open_game, pixel_of, place, point_at, press_at, release_at,
+  send,
 }
 
 with test_tabs
@@ -39,8 +40,7 @@ test "a guess that doesn't fit is questioned, and is final once the dust has gon
   expect tab.count(css(".verdict")) == 0
 
   place(tab, 30.0, 30.0, 1)
-  tab.click("Blow the dust away")
-  tab.click("Blow it away")
+  blow_dust_anyway(tab)
   wait(4s)
   press_at(tab, 30.0, 30.0)
   release_at(tab, 90.0, 90.0)
@@ -52,8 +52,7 @@ test "with reduced motion the dust goes at once, and beacons still inside are lo
   tab = open_game()
   tab.set_reduced_motion(true)
   tab.click("Send beacon")
-  tab.click("Blow the dust away")
-  tab.click("Blow it away")
+  blow_dust_anyway(tab)
   expect tab.texts(css("td .seen")) == ["105.5°", "10.7° R", "12.3", "15.6"]
   expect tab.texts(css(".verdict li")) == ["Mass 6 at C10 missed"]
   expect color_at(tab, 50.0, -50.0).a == 0
@@ -63,8 +62,7 @@ test "the true paths come from the planets, and not from a wrong guess" {
   tab = open_game()
   send(tab, 0, 10, 10)
   place(tab, 0.0, -30.0, 5)
-  tab.click("Blow the dust away")
-  tab.click("Blow it away")
+  blow_dust_anyway(tab)
   wait(4s)
   expect color_at(tab, -28.6, 33.5) == gold
 }

@@ -1,7 +1,7 @@
 import test_tabs { BrowserTab, css, wait }
 import ../helpers {
-  blue, color_at, green, open_game, pixel_of, place, point_at, press_at, release_at, send,
-  trials_of,
+  blue, color_at, green, open_game, pick_level, pixel_of, place, point_at, press_at, release_at,
+  send, trials_of,
 }
 
 with test_tabs
@@ -116,8 +116,7 @@ fn button_over_cloud(tab: BrowserTab) -> Text {
     }
     1 => {
       tab.click("Send beacon")
-      tab.click("New cloud")
-      tab.click(css(".level", showing: "Twins"))
+      pick_level(tab, "Twins")
       "Stay"
     }
     2 => {

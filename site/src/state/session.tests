@@ -1,7 +1,8 @@
 import json
 import test_tabs { BrowserTab, css, wait }
 import ../helpers {
-  cloud_name, color_at, open_game, place, point_at, press_at, send, solve_first_cloud, trials_of,
+  blow_dust_anyway, cloud_name, color_at, open_game, pick_level, place, point_at, press_at, send,
+  solve_first_cloud, trials_of,
 }
 import ../rules/layout { Site }
 import ../rules/notebook { Trial }
@@ -13,13 +14,11 @@ test "leaving a survey that's under way needs a yes, and leaves nothing of it be
   tab = open_game()
   tab.click("Add mass")
   tab.click("Send beacon")
-  tab.click("New cloud")
-  tab.click(css(".level", showing: "3 to 5 planets, 24 beacons"))
+  pick_level(tab, "3 to 5 planets, 24 beacons")
   tab.click("Stay")
   expect cloud_name(tab) == "First light no. 3 1 planet" and tab.is_visible("7 beacons left")
 
-  tab.click("New cloud")
-  tab.click(css(".level", showing: "Deep dust"))
+  pick_level(tab, "Deep dust")
   tab.click("Leave")
   wait(1s)
   expect cloud_name(tab).starts_with("Deep dust") and tab.is_visible("24 beacons left")
@@ -46,8 +45,7 @@ test "a perfect survey leads to the next level, with its dust whole" {
   tab.click("Next cloud: Twins")
   expect cloud_name(tab).ends_with("2 planets") and tab.count(css(".verdict")) == 0
   expect color_at(tab, 50.0, 20.0).a == 255
-  tab.click("Blow the dust away")
-  tab.click("Blow it away")
+  blow_dust_anyway(tab)
   expect tab.is_visible("Next cloud: Twins")
 }
 
@@ -73,8 +71,7 @@ test "a solved cloud stays solved, and is counted once" {
 test "a near miss earns two stars, and neither counts as solved nor leads to the next level" {
   tab = open_game()
   place(tab, -40.0, 20.0, 6)
-  tab.click("Blow the dust away")
-  tab.click("Blow it away")
+  blow_dust_anyway(tab)
   expect tab.is_visible("Very close") and tab.count(css(".stars .earned")) == 2
   expect tab.is_visible("Next cloud: First light")
   tab.click("New cloud")
@@ -87,8 +84,7 @@ test "a perfect survey of the last level leads to another at that level" {
     place(tab, x, y, mass)
   }
 
-  tab.click("Blow the dust away")
-  tab.click("Blow it away")
+  blow_dust_anyway(tab)
   expect tab.is_visible("Exactly right") and tab.is_visible("Next cloud: Deep dust")
 }
 
@@ -142,8 +138,7 @@ test "a link opens its cloud, and can be copied again" {
 
 test "a link gives the same planets in the browser as in the rules' own tests" {
   tab = open_game(address: "/?cloud=deep-546")
-  tab.click("Blow the dust away")
-  tab.click("Blow it away")
+  blow_dust_anyway(tab)
   wait(4s)
   expect tab.texts(css(".verdict li :first-child")).sorted()
     == ["Mass 1 at E10", "Mass 2 at G1", "Mass 4 at L13"]
@@ -181,8 +176,7 @@ test "a cloud's own link keeps its survey while the dust is there, and then star
   expect tab.count(css(".sent")) == 1 and trials_of(tab) == ["5 at H8"]
   expect tab.count(css("dialog")) == 0
 
-  tab.click("Blow the dust away")
-  tab.click("Blow it away")
+  blow_dust_anyway(tab)
   tab.reload()
   other = open_game()
   for shown in [tab, other] { expect shown.is_visible("The dust kept its secret") }
@@ -255,10 +249,7 @@ fn raise(tab: BrowserTab, question: Question) {
   match question {
     :blow_dust => tab.click("Blow the dust away")
     :follow_link => tab.visit("/?cloud=nursery-1")
-    :pick_level => {
-      tab.click("New cloud")
-      tab.click(css(".level", showing: "Nursery"))
-    }
+    :pick_level => pick_level(tab, "Nursery")
   }
 }
 
@@ -314,11 +305,8 @@ test "no move saves over work that the tab hasn't heard of" {
   match each(0..4) {
     0 => tab.click("Send beacon")
     1 => tab.click("Add mass")
-    2 => raise(tab, :pick_level)
-    else => {
-      raise(tab, :blow_dust)
-      tab.click("Blow it away")
-    }
+    2 => pick_level(tab, "Nursery")
+    else => blow_dust_anyway(tab)
   }
 
   expect tab.texts(css(".supply")) == ["{left} beacons left"] and tab.count(css(".verdict")) == 0
