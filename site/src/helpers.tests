@@ -1,12 +1,18 @@
 // The tools that the tests share.
 import test_tabs { BoundingBox, BrowserTab, TestColor, css, open_tab, wait }
 import ./rules/layout { Layout, Site }
+import ./rules/physics { Launch }
 
 // Each mass is written as (x, y, mass).
 pub fn layout_of(masses: [(Int, Int, Int)]) -> Layout {
   var built = Layout {}
   for (x, y, mass) in masses { built = built.with_mass(Site { x, y }, mass) }
   built
+}
+
+// Each launch is written as (from, angle, speed).
+pub fn launches_of(launches: [(Int, Int, Int)]) -> List<Launch> {
+  launches.map(((bearing, angle, speed)) => Launch { bearing, angle, speed })
 }
 
 // The first cloud hides one planet, of mass 6, at C10. That's (-50, 20) in the cloud's units. The
@@ -100,21 +106,4 @@ pub fn solve_first_cloud(tab: BrowserTab) {
   place(tab, -50.0, 20.0, 6)
   tab.double_click("Blow the dust away")
   wait(4s)
-}
-
-// Three of these masses are right, and the chosen one is 5 at H8. The planet left is 1 at K7.
-pub fn open_deep_77() -> BrowserTab {
-  tab = open_game(address: "/?cloud=deep-77")
-  for (bearing, angle, speed) in [
-    (270, 0, 18), (0, 10, 18), (90, 20, 20), (180, -15, 19), (135, 25, 20), (225, -30, 20),
-  ] {
-    send(tab, bearing, angle, speed)
-  }
-
-  wait(7s)
-  for (x, y, mass) in [(20.0, 30.0, 7), (0.0, -70.0, 7), (-30.0, -40.0, 5), (0.0, 0.0, 5)] {
-    place(tab, x, y, mass)
-  }
-
-  tab
 }

@@ -1,18 +1,22 @@
 // Setting a pass aside, across the whole page.
 import test_tabs { BrowserTab, TestColor, css, open_blank_tab, wait }
+import ./deep_77 { in_beams, open_bare, open_deep_77 }
 import ./helpers {
   advice_in, blow_dust_anyway, chosen_pass_in, color_at, colors_at, gauge_of, gold, layout_of,
-  open_deep_77, open_game, place, press_at, red, release_at, send, trials_of,
+  open_game, place, press_at, red, release_at, send, trials_of,
 }
 import ./rules/physics { Launch }
 
 with test_tabs
 
+const seventh = Launch { bearing: 90, angle: -30, speed: 8 }
+const seven_launches = deep_77.launches + [seventh]
+
 // Beacons 1 to 7 fit 0%, 35%, 64%, 100%, 89%, 64% and 0%, and the last is chosen.
 fn open_seven_passes() -> BrowserTab {
   tab = open_deep_77()
   tab.set_reduced_motion(true)
-  send(tab, 90, -30, 8)
+  send(tab, seventh.bearing, seventh.angle, seventh.speed)
   wait(4s)
   expect gauge_of(tab) == ["50% fit", "1 of 7 matched"]
   tab
@@ -32,37 +36,17 @@ fn toggle(tab: BrowserTab, numbers: [Int]) {
 
 fn dimmed_rows(tab: BrowserTab) -> List<Text> { tab.texts(css(".set-aside .pass-number")) }
 
-// This is the same cloud with the same masses, and no beacons. The preview only grazes the rim.
-fn open_bare() -> BrowserTab {
-  tab = open_game(address: "/?cloud=deep-77", browser: "bare")
-  tab.set_reduced_motion(true)
-  tab.type("Angle", "70")
-  for (x, y, mass) in [(20.0, 30.0, 7), (0.0, -70.0, 7), (-30.0, -40.0, 5), (0.0, 0.0, 5)] {
-    place(tab, x, y, mass)
-  }
-
-  tab
-}
-
-const launches = [
-  (270, 0, 18), (0, 10, 18), (90, 20, 20), (180, -15, 19), (135, 25, 20), (225, -30, 20),
-  (90, -30, 8),
-].map(((bearing, angle, speed)) => Launch { bearing, angle, speed })
-
 // Returns the beacons whose predicted paths are drawn, going by a stretch that's beyond the
 // launcher's arrow, and longer than a gap between two dashes.
 fn paths_in(tab: BrowserTab, bare: BrowserTab) -> List<Int> {
-  guess = layout_of([(2, 3, 7), (0, -7, 7), (-3, -4, 5), (0, 0, 5)])
+  guess = layout_of(deep_77.trial_masses)
   [1, 2, 3, 4, 5, 6, 7].filter(number => {
-    launch = launches[number - 1]
+    launch = seven_launches[number - 1]
     stretch = guess.fly(launch).path.filter(at => 40.0 < at.distance_to(launch.start()) < 43.0)
     points = stretch.map(at => (at.x, at.y))
     colors_at(tab, points) != colors_at(bare, points)
   })
 }
-
-// These are in the beams of beacons 1, 2 and 5, and clear of the paths.
-const in_beams = [(35.0, -44.0), (45.0, -14.0), (15.0, 3.0)]
 
 const on_numbers = [
   (112.0, -8.2), (65.0, 90.0), (-105.0, -37.0), (-34.0, -103.5), (4.5, -108.0), (-95.0, -49.5),
@@ -179,8 +163,8 @@ test "once the dust is gone, every pass is back for good" {
   expect colors_at(tab, on_numbers).all(it => it == gold)
   expect dimmed_rows(tab).is_empty() and tab.count(css(".aside-toggle:disabled")) == 7
 
-  planets = layout_of([(2, 3, 7), (0, -7, 7), (-3, -4, 5), (3, -1, 1)])
-  for launch in launches {
+  planets = layout_of(deep_77.found_planets[..] + [(3, -1, 1)])
+  for launch in seven_launches {
     // This is clear of the planets' glow, and of the launcher's arrow.
     at = planets.fly(launch).path.first_where(it => it.distance_to(launch.start()) > 55.0)
       else panic("the path is too short")

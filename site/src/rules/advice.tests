@@ -1,5 +1,6 @@
 import test_tabs { BrowserTab, css, wait }
-import ../helpers { advice_in, color_at, open_deep_77, open_game, place, point_at, press_at, send }
+import ../deep_77 { open_deep_77 }
+import ../helpers { advice_in, color_at, open_game, place, point_at, press_at, send }
 
 with test_tabs
 

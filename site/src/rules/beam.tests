@@ -1,6 +1,7 @@
 import test_tabs { BrowserTab, TestColor, css, wait }
+import ../deep_77 { beacons_with_beams, in_beams, open_bare, open_deep_77, place_trial_masses }
 import ../helpers {
-  blow_dust_anyway, color_at, open_deep_77, open_game, place, point_at, press_at, release_at, send,
+  blow_dust_anyway, color_at, colors_at, open_game, place, point_at, press_at, release_at, send,
   trials_of,
 }
 import ./vector { Vector }
@@ -24,24 +25,16 @@ test sharpest_of {
   [(1, 4.14), (2, 4.16)]           => 2
 }
 
-// At the start, each of these is in just that beacon's beam, and clear of the grid's dots and the
-// paths.
-const probes = [(1, 35.0, -44.0), (2, 45.0, -14.0), (5, 15.0, 3.0)]
-
-fn probe_colors(tab: BrowserTab) -> List<TestColor> {
+fn beam_colors(tab: BrowserTab) -> List<TestColor> {
   tab.set_reduced_motion(true)
-  probes.map(((_, x, y)) => color_at(tab, x, y))
+  colors_at(tab, in_beams)
 }
 
-fn bare_colors() -> List<TestColor> {
-  probe_colors(open_game(address: "/?cloud=deep-77", browser: "bare"))
-}
-
-// Returns the numbers of the beacons whose probes are lit.
+// Returns the numbers of the beacons whose points of `in_beams` are lit.
 fn beams_in(tab: BrowserTab, bare: [TestColor]) -> List<Int> {
   var lit = List<Int>()
-  for index, color in probe_colors(tab) {
-    if color.g > bare[index].g + 10 { lit.push(probes[index].0) }
+  for index, color in beam_colors(tab) {
+    if color.g > bare[index].g + 10 { lit.push(beacons_with_beams[index]) }
   }
 
   lit
@@ -49,37 +42,37 @@ fn beams_in(tab: BrowserTab, bare: [TestColor]) -> List<Int> {
 
 test "dragging or weighing the chosen mass moves no beam, but they go while their passes match" {
   set_time_limit(240s)
-  (bare, tab) = (bare_colors(), open_deep_77())
+  (bare, tab) = (beam_colors(open_bare()), open_deep_77())
   expect beams_in(tab, bare) == [1, 2, 5]
-  before = probe_colors(tab)
+  before = beam_colors(tab)
 
   // It's carried between sites, out of the cloud, and then to K7.
   press_at(tab, 0.0, 0.0)
   for (x, y) in [(-44.0, 35.0), (-90.0, 90.0), (30.0, -10.0)] {
     point_at(tab, x, y)
-    expect probe_colors(tab) == before
+    expect beam_colors(tab) == before
   }
 
   tab.pointer_up()
-  expect trials_of(tab).has("5 at K7") and probe_colors(tab) == before
+  expect trials_of(tab).has("5 at K7") and beam_colors(tab) == before
   tab.click("Mass 1")
-  expect tab.is_visible("6 of 6 matched") and probe_colors(tab) == bare
+  expect tab.is_visible("6 of 6 matched") and beam_colors(tab) == bare
   tab.click("Undo")
-  expect probe_colors(tab) == before
+  expect beam_colors(tab) == before
   tab.click("Redo")
-  expect probe_colors(tab) == bare
+  expect beam_colors(tab) == bare
 
   // The mass in hand counts toward a match.
   press_at(tab, 30.0, -10.0)
   point_at(tab, -44.0, 35.0)
   expect beams_in(tab, bare) == [1, 2, 5]
   point_at(tab, 31.0, -11.0)
-  expect probe_colors(tab) == bare
+  expect beam_colors(tab) == bare
 }
 
 test "choosing, adding or removing a mass updates the beams, in this tab and in another" {
   set_time_limit(240s)
-  (bare, tab) = (bare_colors(), open_deep_77())
+  (bare, tab) = (beam_colors(open_bare()), open_deep_77())
 
   // Beacon 3's beam now points south from E4.
   unlit = color_at(tab, -35.0, -22.0)
@@ -97,7 +90,7 @@ test "choosing, adding or removing a mass updates the beams, in this tab and in 
   other.click("7 at J11")
   other.click("Remove mass")
 
-  // The one probe that's lit is in beacon 3's beam.
+  // The one point that's lit is in beacon 3's beam.
   expect trials_of(tab).size == 3 and beams_in(tab, bare) == [5]
   other.click("Undo")
   expect beams_in(tab, bare) == [1, 2, 5]
@@ -105,11 +98,8 @@ test "choosing, adding or removing a mass updates the beams, in this tab and in 
 
 test "a beam waits for its beacon's news" {
   set_time_limit(120s)
-  (bare, tab) = (bare_colors(), open_game(address: "/?cloud=deep-77"))
-  for (x, y, mass) in [(20.0, 30.0, 7), (0.0, -70.0, 7), (-30.0, -40.0, 5), (0.0, 0.0, 5)] {
-    place(tab, x, y, mass)
-  }
-
+  (bare, tab) = (beam_colors(open_bare()), open_game(address: "/?cloud=deep-77"))
+  place_trial_masses(tab)
   send(tab, 0, 10, 18)
   expect color_at(tab, 45.0, -14.0).g < bare[1].g + 10 and tab.has_text(css("tbody"), "inside…")
   wait(2s)

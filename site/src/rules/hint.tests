@@ -1,3 +1,4 @@
+import ../deep_77 { found_planets }
 import ../helpers { layout_of }
 import ./cloud { Cloud, CloudId, CloudNumber }
 import ./physics { Angle, Bearing, Speed }
@@ -45,9 +46,6 @@ test "a hint needs a bend of 4 to 50 degrees, either way, at a corner inside the
   expect hint_after_turn(-101.0, 20.0 * side) is none
 }
 
-// These are 7 at J11, 7 at H1 and 5 at E4. The planet that's left in deep-77 is 1 at K7.
-const found_in_77 = [(2, 3, 7), (0, -7, 7), (-3, -4, 5)]
-
 fn exit_in_77(launch: Launch) -> Exit {
   :emerged(exit) = Cloud(CloudId { level: :deep, number: 77 }).planets.fly(launch).outcome
     else panic("the beacon was lost")
@@ -73,7 +71,7 @@ test "three passes point at the last planet of deep-77, but only if the rest are
   )
 
   k7 = Vector { x: 30.0, y: -10.0 }
-  hint = hint_in_77(found_in_77, bearing, angle, speed) else panic("it has no beam")
+  hint = hint_in_77(found_planets, bearing, angle, speed) else panic("it has no beam")
   expect Layout {}.nearest_free_site(hint.corner)?.name() == site
   expect hint.corner.distance_to(Vector { x, y }) < 0.01 and hint.turn.is_near(turn, 0.002)
   expect hint.pull.round() == pull and covers(hint, k7)
@@ -81,9 +79,9 @@ test "three passes point at the last planet of deep-77, but only if the rest are
 }
 
 test "legs that cross at too small a turn, or twice, or never, give no hint" {
-  expect hint_in_77(found_in_77, 90, 20, 20) is none
-  expect hint_in_77(found_in_77, 225, -30, 20) is none
-  expect hint_in_77(found_in_77, 90, -30, 8) is none
+  expect hint_in_77(found_planets, 90, 20, 20) is none
+  expect hint_in_77(found_planets, 225, -30, 20) is none
+  expect hint_in_77(found_planets, 90, -30, 8) is none
   expect hint_in_77([(2, 3, 7), (0, -7, 7), (0, 0, 5)], 270, 0, 18) is none
 }
 
@@ -95,7 +93,7 @@ test "a wrong mass among the others counts like a right one" {
 
 test "a hint's ways follow the legs, from the launch to the corner to the exit" {
   launch = Launch { bearing: 0, angle: 10, speed: 18 }
-  hint = hint_in_77(found_in_77, 0, 10, 18) else panic("it has no beam")
+  hint = hint_in_77(found_planets, 0, 10, 18) else panic("it has no beam")
   expect hint.way_in.first() == launch.start() and hint.way_in.last() == hint.corner
   expect hint.way_out.first() == hint.corner and hint.way_out.last() == exit_in_77(launch).at
   way = hint.way_in + hint.way_out

@@ -1,7 +1,7 @@
 import test_tabs { BrowserTab, css, wait }
+import ../deep_77 { open_deep_77 }
 import ../helpers {
-  blow_dust_anyway, color_at, colors_at, gold, open_deep_77, open_game, pick_level, red, send,
-  trials_of,
+  blow_dust_anyway, color_at, colors_at, gold, open_game, pick_level, red, send, trials_of,
 }
 
 with test_tabs
