@@ -1,11 +1,10 @@
-import json
 import test_tabs { BoundingBox, BrowserTab, css, wait }
-import ./helpers { blow_dust_anyway, color_at, open_game, place, send }
+import ./helpers { blow_dust_anyway, color_at, load, open_game, place, save_of, send }
 import ./rules/camera { Camera }
 import ./rules/cloud { Cloud, CloudId }
-import ./rules/notebook { Notebook, Trial }
 import ./rules/physics { Launch, cloud_radius }
 import ./rules/vector { Vector }
+import ./rules/notebook { Notebook }
 
 with test_tabs
 
@@ -118,32 +117,42 @@ fn expect_room_for_text(tab: BrowserTab) {
 }
 
 // The guess is the right one, so every pass matches.
-fn load_24_passes(tab: BrowserTab, aside_count: Int) {
+fn save_with_24_passes(aside_count: Int) -> Notebook {
   id = CloudId { level: :deep, number: 77 }
-  tab.store(:local, "survey", json.encode(Notebook {
+  save_of(
     id,
-    trials: Cloud(id).planets.masses.map((site, mass) => Trial { site, mass }),
     launches: List.filled_by(24, index => Launch { bearing: 200 + index, angle: 70, speed: 20 }),
+    guess: Cloud(id).planets,
     set_aside: List.filled_by(aside_count, index => index + 1),
-  }))
+  )
 }
+
+// Each of these has some of the longest text that the page can show.
+type Scene =
+  | no_evidence
+  | rival_advice
+  | verdict
+  | beam_advice
+  | all_set_aside
+  | ten_set_aside
+  | widest_figures
 
 test "no text overlaps or is cut off in any window, with the longest names, advice and figures" {
   set_time_limit(480s)
   tab = open_game(address: "/?cloud=spark-99999")
-  match each(0..7) {
-    0 => expect tab.is_visible("No evidence yet")
-    1 => {
+  match each(Scene.all) {
+    :no_evidence => expect tab.is_visible("No evidence yet")
+    :rival_advice => {
       send(tab, 300, 70, 20)
       wait(2s)
       place(tab, 10.0, 30.0, 8)
       expect tab.has_text(css(".coach p"), "close to yours. Test it")
     }
-    2 => {
+    :verdict => {
       blow_dust_anyway(tab)
       expect tab.is_visible("Next cloud: First light")
     }
-    3 => {
+    :beam_advice => {
       tab.visit("/?cloud=deep-77")
       for speed in 11..=20 { send(tab, 90, 20, speed) }
       wait(6s)
@@ -153,15 +162,15 @@ test "no text overlaps or is cut off in any window, with the longest names, advi
 
       expect tab.has_text(css(".coach p"), "Allowing for your other masses, beacon 10 bent")
     }
-    4 => {
-      load_24_passes(tab, 24)
+    :all_set_aside => {
+      load(tab, save_with_24_passes(24))
       expect tab.is_visible("No passes in use")
     }
-    5 => {
-      load_24_passes(tab, 10)
+    :ten_set_aside => {
+      load(tab, save_with_24_passes(10))
       expect tab.is_visible("14 of 14 matched, 10 set aside")
     }
-    else => {
+    :widest_figures => {
       tab.visit("/?cloud=deep-99999")
       for speed in 10..=20 { send(tab, 248, 70, speed) }
       send(tab, 248, -40, 5)

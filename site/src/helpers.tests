@@ -1,6 +1,9 @@
 // The tools that the tests share.
+import json
 import test_tabs { BoundingBox, BrowserTab, TestColor, css, open_tab, wait }
+import ./rules/cloud { CloudId }
 import ./rules/layout { Layout, Site }
+import ./rules/notebook { Notebook, Trial }
 import ./rules/physics { Launch }
 
 // Each mass is written as (x, y, mass).
@@ -21,6 +24,23 @@ pub fn open_game(address: Str = "/", browser: Str = "tab") -> BrowserTab {
   tab = open_tab(address, browser: browser)
   tab.set_frame_rate(4)
   tab
+}
+
+pub fn save_of(
+  id: CloudId,
+  launches: List<Launch> = [],
+  guess: Layout = Layout {},
+  set_aside: List<Int> = [],
+  is_revealed: Bool = false,
+) -> Notebook {
+  trials = guess.masses.map((site, mass) => Trial { site, mass })
+  Notebook { id, launches, trials, set_aside, is_revealed }
+}
+
+// Stores a save as another tab would. A tab that's frozen, or that Back brings out of the browser's
+// cache, hears of no saves meanwhile, and `is_heard: false` stages that.
+pub fn load(tab: BrowserTab, save: Notebook, is_heard: Bool = true) {
+  tab.store(:local, "survey", json.encode(save), is_heard: is_heard)
 }
 
 pub fn send(tab: BrowserTab, bearing: Int, angle: Int, speed: Int) {

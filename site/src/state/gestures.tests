@@ -107,23 +107,25 @@ test "a double click on a level opens its cloud, and does nothing in it" {
   expect tab.is_disabled("Undo") and tab.texts(css(".dial b")) == ["270°", "0°", "16 km/s"]
 }
 
-// Opens each dialog in turn, and returns one of its buttons.
-fn button_over_cloud(tab: BrowserTab) -> Text {
-  match each(0..4) {
-    0 => {
+type Dialog = cloud_picker | leaving_question | dust_question | help
+
+// Opens a dialog, and returns one of its buttons.
+fn button_over_cloud(tab: BrowserTab, dialog: Dialog) -> Text {
+  match dialog {
+    :cloud_picker => {
       tab.click("New cloud")
       css(".level", showing: each("First light", "Twins"))
     }
-    1 => {
+    :leaving_question => {
       tab.click("Send beacon")
       pick_level(tab, "Twins")
       "Stay"
     }
-    2 => {
+    :dust_question => {
       tab.click("Blow the dust away")
       "Keep looking"
     }
-    else => {
+    :help => {
       tab.click("How to play")
       "Got it"
     }
@@ -136,7 +138,7 @@ test "the rest of a double click or tap in any dialog never reaches the cloud, a
 
   // In a window this large, the cloud lies under every dialog's buttons.
   tab.resize(1900, 1400)
-  button = button_over_cloud(tab)
+  button = button_over_cloud(tab, each(Dialog.all))
   (box, canvas) = (tab.bounding_box(button), tab.bounding_box(css("canvas")))
   x = box.x + box.width / 2.0 - canvas.x
   y = box.y + box.height / 2.0 - canvas.y

@@ -1,12 +1,9 @@
 import json
 import test_tabs { BrowserTab, css, wait }
 import ../helpers {
-  blow_dust_anyway, cloud_name, color_at, open_game, pick_level, place, point_at, press_at, send,
-  solve_first_cloud, trials_of,
+  blow_dust_anyway, cloud_name, color_at, launches_of, layout_of, load, open_game, pick_level,
+  place, point_at, press_at, save_of, send, solve_first_cloud, trials_of,
 }
-import ../rules/layout { Site }
-import ../rules/notebook { Trial }
-import ../rules/physics { Launch }
 
 with test_tabs
 
@@ -201,12 +198,6 @@ test "a solved cloud can be played again by its link, and is still counted once"
   expect tab.texts(css(".level .earned")) == ["★ 1 solved"]
 }
 
-fn survey_of(id: CloudId, has_pass: Bool, has_mass: Bool, is_revealed: Bool) -> Notebook {
-  launches = List.filled(if has_pass { 1 } else { 0 }, Launch { bearing: 90, angle: 0, speed: 18 })
-  trials = List.filled(if has_mass { 1 } else { 0 }, Trial { site: Site { x: 1, y: 2 }, mass: 4 })
-  Notebook { id, launches, trials, is_revealed }
-}
-
 fn expect_survey(tab: BrowserTab, wanted: Notebook) {
   expect tab.stored(:local, "survey") == json.encode(wanted)
   expect cloud_name(tab).starts_with("{wanted.id.level.title} no. {wanted.id.number} ")
@@ -221,8 +212,14 @@ test "from any survey, a link leads to its cloud with the dust there, and a relo
   (has_pass, is_revealed, linked) = (each(false, true), each(false, true), each(here, elsewhere))
   (tab, other) = (open_game(), open_game())
   for has_mass in [false, true] {
-    before = survey_of(here, has_pass, has_mass, is_revealed)
-    tab.store(:local, "survey", json.encode(before))
+    before = save_of(
+      here,
+      launches: if has_pass { launches_of([(90, 0, 18)]) } else { [] },
+      guess: if has_mass { layout_of([(1, 2, 4)]) } else { layout_of([]) },
+      is_revealed: is_revealed,
+    )
+
+    load(tab, before)
     tab.reload()
     for shown in [tab, other] { expect_survey(shown, before) }
 
@@ -236,7 +233,7 @@ test "from any survey, a link leads to its cloud with the dust there, and a relo
       tab.click("Leave")
     }
 
-    after = if linked == here and not is_revealed { before } else { Notebook { id: linked } }
+    after = if linked == here and not is_revealed { before } else { save_of(linked) }
     for shown in [tab, other] { expect_survey(shown, after) }
     expect tab.address() == "/"
   }
@@ -277,19 +274,13 @@ test "a link that was opened twice can't wipe the evidence gathered in its cloud
   expect playing.texts(css(".supply")) == ["11 beacons left"]
 }
 
-// A tab that's frozen, or that Back brings out of the browser's cache, hears of no saves meanwhile.
-fn save_unheard(tab: BrowserTab, cloud: Str) {
-  launches = List.filled_by(3, bearing => `{"angle":0,"speed":16,"bearing":` + "{bearing}}")
-  text = "\{\"id\":{cloud},\"launches\":[{launches.join(",")}]}"
-  tab.store(:local, "survey", text, is_heard: false)
-}
-
-const twins_4 = `{"level":"twins","number":4}`
+const twins_4 = CloudId { level: :twins, number: 4 }
+const three_launches = launches_of([(0, 0, 16), (1, 0, 16), (2, 0, 16)])
 
 test "a tab that was asleep carries on from the newest survey" {
   tab = open_game()
   tab.hide()
-  save_unheard(tab, twins_4)
+  load(tab, save_of(twins_4, launches: three_launches), is_heard: false)
   tab.show()
   tab.click("Add mass")
   tab.reload()
@@ -297,20 +288,22 @@ test "a tab that was asleep carries on from the newest survey" {
   expect tab.is_visible("9 beacons left") and trials_of(tab) == ["5 at H8"]
 }
 
+type Move = send_beacon | add_mass | pick_level | blow_dust
+
 test "no move saves over work that the tab hasn't heard of" {
   set_time_limit(240s)
-  (cloud, left) = each((twins_4, 9), (`{"level":"spark","number":3}`, 5))
-  tab = open_game()
-  save_unheard(tab, cloud)
-  match each(0..4) {
-    0 => tab.click("Send beacon")
-    1 => tab.click("Add mass")
-    2 => pick_level(tab, "Nursery")
-    else => blow_dust_anyway(tab)
+  (cloud, left) = each((twins_4, 9), (CloudId { level: :spark, number: 3 }, 5))
+  (tab, unheard) = (open_game(), save_of(cloud, launches: three_launches))
+  load(tab, unheard, is_heard: false)
+  match each(Move.all) {
+    :send_beacon => tab.click("Send beacon")
+    :add_mass => tab.click("Add mass")
+    :pick_level => pick_level(tab, "Nursery")
+    :blow_dust => blow_dust_anyway(tab)
   }
 
   expect tab.texts(css(".supply")) == ["{left} beacons left"] and tab.count(css(".verdict")) == 0
-  expect tab.stored(:local, "survey") is some(text) and text.contains(cloud)
+  expect tab.stored(:local, "survey") == json.encode(unheard)
 }
 
 test "work that there's no room to save stays on the page, and is saved once there is" {

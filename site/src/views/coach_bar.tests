@@ -1,13 +1,12 @@
 // The strip is compared with a plain model, which is given only what a player has done and seen.
-import json
 import random { Rng }
 import test_tabs { BrowserTab, css, role, wait }
-import ../helpers { open_game, place, send }
+import ../helpers { load, open_game, place, save_of, send }
 import ../rules/cloud { Cloud, CloudId, Level }
 import ../rules/evidence { fit }
 import ../rules/game { beacon_supply }
 import ../rules/layout { Layout, all_sites }
-import ../rules/notebook { Notebook, Trial }
+import ../rules/notebook { Notebook }
 import ../rules/physics { Launch, Outcome }
 
 with test_tabs
@@ -64,10 +63,8 @@ fn draw_cases(edit rng: Rng, level: Level) -> List<Case> {
   ([planets] + rng.sample(rivals_of(planets, heard), 1)).map(guess => Case { id, heard, guess })
 }
 
-fn load(tab: BrowserTab, case: Case, set_aside: List<Int> = []) {
-  launches = case.heard.map(it => it.launch)
-  trials = case.guess.masses.map((site, mass) => Trial { site, mass })
-  tab.store(:local, "survey", json.encode(Notebook { id: case.id, launches, trials, set_aside }))
+fn Case.save(self, set_aside: List<Int> = []) -> Notebook {
+  save_of(@id, launches: @heard.map(it => it.launch), guess: @guess, set_aside: set_aside)
 }
 
 // Presses the button. For a ready guess it's green and final at once, and for any other it asks.
@@ -102,12 +99,12 @@ test "the advice, the button and its question follow the model, on any level" {
         advice = advice_for(level, case.guess, case.heard)
 
         // The model takes no notice of what's set aside, even if that's every pass.
-        load(tab, case, set_aside: List.filled_by(case.heard.size, index => index + 1))
+        load(tab, case.save(set_aside: List.filled_by(case.heard.size, index => index + 1)))
         expect tab.is_visible("No passes in use") and tab.texts(css(".coach p")) == [advice]
         expect tab.is_visible(css(".gale.ready")) == (advice == ready)
-        load(tab, case)
+        load(tab, case.save())
         expect_strip_while_waiting(tab, case, advice)
-        load(tab, case)
+        load(tab, case.save())
         expect_strip(tab, advice)
         given.add(advice)
       }
