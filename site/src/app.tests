@@ -2,9 +2,9 @@ import test_tabs { BoundingBox, BrowserTab, css, wait }
 import ./helpers { blow_dust_anyway, color_at, load, open_game, place, save_of, send }
 import ./rules/camera { Camera }
 import ./rules/cloud { Cloud, CloudId }
+import ./rules/notebook { Notebook }
 import ./rules/physics { Launch, cloud_radius }
 import ./rules/vector { Vector }
-import ./rules/notebook { Notebook }
 
 with test_tabs
 

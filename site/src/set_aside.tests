@@ -1,4 +1,4 @@
-// Setting a pass aside, across the whole page.
+// Setting a pass aside, across the whole page. readiness.tests has its part in being ready.
 import test_tabs { BrowserTab, TestColor, css, open_blank_tab, wait }
 import ./deep_77 { in_beams, open_bare, open_deep_77 }
 import ./helpers {
@@ -173,26 +173,6 @@ test "once the dust is gone, every pass is back for good" {
   }
 }
 
-test "setting aside the passes that miss fills the gauge, but doesn't make a guess ready" {
-  tab = open_game()
-  send(tab, 130, 10, 18)
-  send(tab, 130, 20, 15)
-  wait(2s)
-
-  // This is wrong, but it's ready on those two passes alone.
-  place(tab, 20.0, 30.0, 1)
-  expect tab.is_visible(css(".gale.ready"))
-  send(tab, 270, 0, 16)
-  wait(2s)
-  tab.press("x")
-  tab.click("Beacon 1")
-  expect gauge_of(tab) == ["100% fit", "2 of 2 matched, 1 set aside"]
-  expect advice_in(tab) == "Beacon 1 matches, but beacon 3, which is set aside, doesn't."
-  expect not tab.is_visible(css(".gale.ready"))
-  tab.click("Blow the dust away")
-  expect tab.has_text(css("dialog"), "The evidence doesn't back your trial masses yet")
-}
-
 test "the advice sends the player to study a miss only while one is in use" {
   set_time_limit(120s)
   tab = open_game()
@@ -214,19 +194,6 @@ test "the advice sends the player to study a miss only while one is in use" {
   tab.click("Keep looking")
   tab.click("Beacon 3")
   expect advice_in(tab) == "Beacon 3 is set aside."
-}
-
-test "a ready guess stays ready, even if the pass that rules out its rivals is set aside" {
-  tab = open_game(address: "/?cloud=spark-4")
-  send(tab, 94, 33, 18)
-  send(tab, 351, -22, 19)
-  send(tab, 90, -20, 6)
-  wait(6s)
-  tab.press("x")
-  expect advice_in(tab) == "Beacon 3 is set aside. Press the dust to place a trial mass."
-  place(tab, 40.0, 50.0, 7)
-  expect gauge_of(tab) == ["100% fit", "2 of 2 matched, 1 set aside"]
-  expect advice_in(tab) == "Every pass matches. Blow the dust away when you're ready."
 }
 
 test "on a phone, a finger works the toggle without choosing its pass" {

@@ -102,27 +102,3 @@ test "a mass in hand is put down before the guess is questioned or judged" {
   tab.finger_up()
   expect tab.texts(css(".verdict li")) == [line]
 }
-
-test "one grazing pass and no masses fit at 100%, but don't end the survey unasked" {
-  tab = open_game()
-  send(tab, 90, 70, 20)
-  wait(2s)
-  expect tab.is_visible("100% fit")
-  expect tab.is_visible("Every pass matches so far, but this cloud hides 1 planet.")
-  tab.click("Blow the dust away")
-  expect tab.count(css(".verdict")) == 0
-  expect tab.is_visible("Other guesses may fit this evidence too, and yours will be final.")
-}
-
-test "a mass that's carried to a match with a rival is questioned" {
-  tab = open_game(address: "/?cloud=spark-4")
-  send(tab, 94, 33, 18)
-  send(tab, 351, -22, 19)
-  wait(2s)
-  place(tab, 0.0, 0.0, 8)
-  press_at(tab, 0.0, 0.0)
-  point_at(tab, 30.0, 50.0)
-  expect tab.is_visible("100% fit") and tab.count(css(".gale.ready")) == 0
-  tab.press_in("Blow the dust away", "enter")
-  expect tab.is_visible("Other guesses may fit this evidence too, and yours will be final.")
-}

@@ -1,6 +1,7 @@
-import test_tabs { BrowserTab, css, wait }
-import ../deep_77 { open_deep_77 }
-import ../helpers { advice_in, color_at, open_game, place, point_at, press_at, send }
+// What the advice says of the chosen pass. readiness.tests has what it says of a matching guess.
+import test_tabs { css, wait }
+import ./deep_77 { open_deep_77 }
+import ./helpers { advice_in, color_at, open_game, place, point_at, press_at, send }
 
 with test_tabs
 
@@ -31,87 +32,11 @@ test "a lost beacon is explained" {
   expect advice_in(tab).starts_with("Beacon 1 never came out.")
 }
 
-test "a match isn't called the answer while there are too few masses, or another pass misses" {
-  tab = open_game(address: "/?cloud=twins-4")
-
-  // This runs straight into the planet of mass 7 at (-20, -10).
-  send(tab, 270, -7, 20)
-  wait(6s)
-  place(tab, -20.0, -10.0, 7)
-  expect advice_in(tab) == "Every pass matches so far, but this cloud hides 2 planets."
-  send(tab, 0, -30, 20)
-  wait(2s)
-  tab.click("Beacon 1")
-  expect advice_in(tab).starts_with("Beacon 1 matches, but some others don't.")
-}
-
 test "a bend to the left is called that" {
   tab = open_game()
   send(tab, 90, 0, 16)
   wait(2s)
   expect advice_in(tab).contains("° to its left, pulled along the gold beam.")
-}
-
-test "a player with no beacons left isn't told to send another" {
-  tab = open_game()
-  for speed in 13..=20 { send(tab, 270, 22, speed) }
-  wait(6s)
-  place(tab, -50.0, 20.0, 6)
-  expect advice_in(tab) == "Every pass matches, but so would a guess close to yours."
-}
-
-test "a player with no beacons left needs no second exit, if their guess has no rival" {
-  tab = open_game()
-  for speed in 14..=20 { send(tab, 270, 22, speed) }
-  send(tab, 270, 0, 16)
-  wait(6s)
-  place(tab, -50.0, 20.0, 6)
-  expect advice_in(tab) == "Every pass matches. Blow the dust away when you're ready."
-}
-
-test "a wrong guess that two fast passes can't tell from the planet isn't called ready" {
-  tab = open_game(address: "/?cloud=spark-4")
-  send(tab, 94, 33, 18)
-  send(tab, 351, -22, 19)
-  wait(2s)
-
-  // This is K13, and the planet is 7 at L13.
-  place(tab, 30.0, 50.0, 8)
-  expect tab.is_visible("100% fit")
-  expect advice_in(tab)
-    == "Every pass matches, but so would a guess close to yours. Test it with a slow beacon from another side."
-}
-
-test "a beacon that's still inside rules out no rival" {
-  tab = open_game(address: "/?cloud=spark-4")
-  send(tab, 94, 33, 18)
-  send(tab, 351, -22, 19)
-  wait(2s)
-  place(tab, 40.0, 50.0, 7)
-  send(tab, 90, -20, 6)
-  expect advice_in(tab) == "Beacon 3 is somewhere in the dust…"
-  tab.click("Beacon 1")
-  expect advice_in(tab).starts_with("Every pass matches, but so would a guess close to yours.")
-  wait(6s)
-  expect advice_in(tab) == "Every pass matches. Blow the dust away when you're ready."
-}
-
-test "a mass that's carried to a match is checked for rivals once it's put down" {
-  tab = open_game(address: "/?cloud=spark-4")
-  send(tab, 94, 33, 18)
-  send(tab, 351, -22, 19)
-  wait(2s)
-  place(tab, 0.0, 0.0, 8)
-  press_at(tab, 0.0, 0.0)
-  point_at(tab, 30.0, 50.0)
-  expect advice_in(tab) == "Every pass matches. Put the mass down to check your guess."
-  tab.pointer_up()
-  advice = advice_in(tab)
-  expect advice.starts_with("Every pass matches, but so would a guess close to yours.")
-
-  // Taking hold of it again changes nothing until it's moved.
-  tab.pointer_down()
-  expect advice_in(tab) == advice
 }
 
 const allowing = "Allowing for your other masses, beacon"

@@ -1,16 +1,17 @@
-// The strip is compared with a plain model, which is given only what a player has done and seen.
+// When a guess is ready, and what the advice, the button and its question then do.
 import random { Rng }
 import test_tabs { BrowserTab, css, role, wait }
-import ../helpers { load, open_game, place, save_of, send }
-import ../rules/cloud { Cloud, CloudId, Level }
-import ../rules/evidence { fit }
-import ../rules/game { beacon_supply }
-import ../rules/layout { Layout, all_sites }
-import ../rules/notebook { Notebook }
-import ../rules/physics { Launch, Outcome }
+import ./helpers { advice_in, gauge_of, load, open_game, place, point_at, press_at, save_of, send }
+import ./rules/cloud { Cloud, CloudId, Level }
+import ./rules/evidence { fit }
+import ./rules/game { beacon_supply }
+import ./rules/layout { Layout, all_sites }
+import ./rules/notebook { Notebook }
+import ./rules/physics { Launch, Outcome }
 
 with test_tabs
 
+// The page is compared with a plain model, which is given only what a player has done and seen.
 data Heard { launch: Launch, outcome: Outcome }
 
 // Every pass matches the guess, which has as many masses as the level has planets.
@@ -114,11 +115,17 @@ test "the advice, the button and its question follow the model, on any level" {
   expect given == Set.of([ready, lucky + test_it, rivaled + test_it])
 }
 
-test "two fast passes leave a wrong guess and the right one alike, until a slow pass is sent" {
+// The planet in spark-4 is 7 at L13, and these passes can't tell it from 8 at K13.
+fn open_two_fast_passes() -> BrowserTab {
   tab = open_game(address: "/?cloud=spark-4")
   send(tab, 94, 33, 18)
   send(tab, 351, -22, 19)
   wait(2s)
+  tab
+}
+
+test "two fast passes leave a wrong guess and the right one alike, until a slow pass is sent" {
+  tab = open_two_fast_passes()
   place(tab, 30.0, 50.0, 8)
   expect_strip(tab, rivaled + test_it)
 
@@ -143,6 +150,20 @@ test "grazing passes make neither an empty guess nor a light one ready" {
   expect_strip(tab, rivaled + test_it)
 }
 
+test "a match isn't called the answer while there are too few masses, or another pass misses" {
+  tab = open_game(address: "/?cloud=twins-4")
+
+  // This runs straight into the planet of mass 7 at (-20, -10).
+  send(tab, 270, -7, 20)
+  wait(6s)
+  place(tab, -20.0, -10.0, 7)
+  expect advice_in(tab) == "Every pass matches so far, but this cloud hides 2 planets."
+  send(tab, 0, -30, 20)
+  wait(2s)
+  tab.click("Beacon 1")
+  expect advice_in(tab).starts_with("Beacon 1 matches, but some others don't.")
+}
+
 test "a guess with no rival is questioned until it has two exits" {
   tab = open_game()
   send(tab, 270, 0, 16)
@@ -153,6 +174,15 @@ test "a guess with no rival is questioned until it has two exits" {
   expect_strip(tab, "Beacon 2 is somewhere in the dust…")
   wait(4s)
   expect_strip(tab, ready)
+}
+
+test "a player with no beacons left needs no second exit, if their guess has no rival" {
+  tab = open_game()
+  for speed in 14..=20 { send(tab, 270, 22, speed) }
+  send(tab, 270, 0, 16)
+  wait(6s)
+  place(tab, -50.0, 20.0, 6)
+  expect advice_in(tab) == ready
 }
 
 test "a guess with a rival is questioned even when there are no beacons left" {
@@ -215,4 +245,71 @@ test "the advice names the first beacon that's inside, and the guess is ready on
   wait(6s)
   expect tab.texts(css(".gauge small")) == ["5 of 5 matched"]
   expect_strip(tab, ready)
+}
+
+test "a beacon that's still inside rules out no rival" {
+  tab = open_two_fast_passes()
+  place(tab, 40.0, 50.0, 7)
+  send(tab, 90, -20, 6)
+  expect advice_in(tab) == "Beacon 3 is somewhere in the dust…"
+  tab.click("Beacon 1")
+  expect advice_in(tab).starts_with(rivaled)
+  wait(6s)
+  expect advice_in(tab) == ready
+}
+
+test "a mass that's carried to a match is checked for rivals once it's put down" {
+  tab = open_two_fast_passes()
+  place(tab, 0.0, 0.0, 8)
+  press_at(tab, 0.0, 0.0)
+  point_at(tab, 30.0, 50.0)
+  expect advice_in(tab) == "Every pass matches. Put the mass down to check your guess."
+  tab.pointer_up()
+  advice = advice_in(tab)
+  expect advice.starts_with(rivaled)
+
+  // Taking hold of it again changes nothing until it's moved.
+  tab.pointer_down()
+  expect advice_in(tab) == advice
+}
+
+test "a mass that's carried to a match with a rival is questioned" {
+  tab = open_two_fast_passes()
+  place(tab, 0.0, 0.0, 8)
+  press_at(tab, 0.0, 0.0)
+  point_at(tab, 30.0, 50.0)
+  expect tab.is_visible("100% fit") and tab.count(css(".gale.ready")) == 0
+  tab.press_in("Blow the dust away", "enter")
+  expect tab.is_visible("Other guesses may fit this evidence too, and yours will be final.")
+}
+
+test "setting aside the passes that miss fills the gauge, but doesn't make a guess ready" {
+  tab = open_game()
+  send(tab, 130, 10, 18)
+  send(tab, 130, 20, 15)
+  wait(2s)
+
+  // This is wrong, but it's ready on those two passes alone.
+  place(tab, 20.0, 30.0, 1)
+  expect tab.is_visible(css(".gale.ready"))
+  send(tab, 270, 0, 16)
+  wait(2s)
+  tab.press("x")
+  tab.click("Beacon 1")
+  expect gauge_of(tab) == ["100% fit", "2 of 2 matched, 1 set aside"]
+  expect advice_in(tab) == "Beacon 1 matches, but beacon 3, which is set aside, doesn't."
+  expect not tab.is_visible(css(".gale.ready"))
+  tab.click("Blow the dust away")
+  expect tab.has_text(css("dialog"), "The evidence doesn't back your trial masses yet")
+}
+
+test "a ready guess stays ready, even if the pass that rules out its rivals is set aside" {
+  tab = open_two_fast_passes()
+  send(tab, 90, -20, 6)
+  wait(6s)
+  tab.press("x")
+  expect advice_in(tab) == "Beacon 3 is set aside. Press the dust to place a trial mass."
+  place(tab, 40.0, 50.0, 7)
+  expect gauge_of(tab) == ["100% fit", "2 of 2 matched, 1 set aside"]
+  expect advice_in(tab) == ready
 }
