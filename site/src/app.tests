@@ -1,5 +1,7 @@
 import test_tabs { BoundingBox, BrowserTab, css, wait }
-import ./helpers { blow_dust_anyway, color_at, load, open_game, place, save_of, send }
+import ./helpers {
+  advice_in, blow_dust_anyway, color_at, gauge_of, load, open_game, place, save_of, send, trials_of,
+}
 import ./rules/camera { Camera }
 import ./rules/cloud { Cloud, CloudId }
 import ./rules/notebook { Notebook }
@@ -7,6 +9,30 @@ import ./rules/physics { Launch, cloud_radius }
 import ./rules/vector { Vector }
 
 with test_tabs
+
+// README.md walks a newcomer through the first of these clouds, so keep the two in step.
+test "a newcomer solves the first cloud and then another, and both are counted on their level" {
+  set_time_limit(120s)
+  tab = open_game()
+  tab.click("Send beacon")
+  wait(2s)
+  expect advice_in(tab)
+    == "Beacon 1 bent 10.7° to its right, pulled along the gold beam. Press the dust to place a trial mass."
+  send(tab, 0, 10, 10)
+  wait(2s)
+  place(tab, -50.0, 20.0, 6)
+  expect trials_of(tab) == ["6 at C10"] and gauge_of(tab) == ["100% fit", "2 of 2 matched"]
+  expect advice_in(tab) == "Every pass matches. Blow the dust away when you're ready."
+  tab.click("Blow the dust away")
+  expect tab.count(css("dialog")) == 0 and tab.texts(css(".verdict h2")) == ["Exactly right"]
+
+  tab.visit("/?cloud=spark-4")
+  place(tab, 40.0, 50.0, 7)
+  blow_dust_anyway(tab)
+  tab.click("New cloud")
+  expect tab.texts(css(".level-spark .earned")) == ["★ 2 solved"]
+  expect tab.count(css(".level .earned")) == 1
+}
 
 test "the dust is opaque right out to the rim" {
   tab = open_game()

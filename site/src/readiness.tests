@@ -247,6 +247,26 @@ test "the advice names the first beacon that's inside, and the guess is ready on
   expect_strip(tab, ready)
 }
 
+test "a beacon that has crashed holds a guess back until day 60, and its news answers no question" {
+  set_time_limit(120s)
+  tab = open_game()
+  send(tab, 270, 0, 16)
+  send(tab, 0, 10, 10)
+  wait(2s)
+  place(tab, -50.0, 20.0, 6)
+
+  // This one crashes on day 3, and three seconds are 36 days.
+  send(tab, 270, 22, 16)
+  tab.click("Beacon 1")
+  wait(3s)
+  expect advice_in(tab) == "Every pass matches so far, but beacon 3 is still inside."
+  tab.click("Blow the dust away")
+  wait(3s)
+  expect tab.texts(css("dialog")) == [question] and tab.count(css(".verdict")) == 0
+  tab.click("Keep looking")
+  expect gauge_of(tab) == ["100% fit", "3 of 3 matched"] and tab.is_visible(css(".gale.ready"))
+}
+
 test "a beacon that's still inside rules out no rival" {
   tab = open_two_fast_passes()
   place(tab, 40.0, 50.0, 7)

@@ -1,7 +1,7 @@
 import test_tabs { BrowserTab, css, wait }
 import ../helpers {
-  blue, color_at, green, open_game, pick_level, pixel_of, place, point_at, press_at, release_at,
-  send, trials_of,
+  blow_dust_anyway, blue, color_at, green, open_game, pick_level, pixel_of, place, point_at,
+  press_at, release_at, send, trials_of,
 }
 
 with test_tabs
@@ -166,4 +166,32 @@ test "a mass that has just been placed can be picked up at once" {
   tab.pointer_down()
   release_at(tab, 40.0, 40.0)
   expect trials_of(tab) == ["5 at L12"]
+}
+
+fn cursor_over_point(tab: BrowserTab, x: F64, y: F64) -> Text? {
+  point_at(tab, x, y)
+  tab.attribute(css("canvas"), "style")
+}
+
+test "the cursor shows what a press would do" {
+  tab = open_game()
+  place(tab, 0.0, 0.0, 2)
+
+  // These are the mass, the launcher, L12, the rim at 180°, and space.
+  for (x, y, cursor) in [
+    (0.0, 0.0, "grab"),
+    (-100.0, 0.0, "grab"),
+    (40.0, 40.0, "crosshair"),
+    (0.0, 100.0, "pointer"),
+    (120.0, 100.0, "default"),
+  ] {
+    expect cursor_over_point(tab, x, y) == "cursor: {cursor};"
+  }
+
+  press_at(tab, 0.0, 0.0)
+  expect cursor_over_point(tab, 0.0, 0.0) == "cursor: grabbing;"
+  tab.pointer_up()
+  blow_dust_anyway(tab)
+  wait(4s)
+  for at in [0.0, 40.0] { expect cursor_over_point(tab, at, at) == "cursor: default;" }
 }

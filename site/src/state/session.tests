@@ -1,8 +1,8 @@
 import json
 import test_tabs { BrowserTab, css, wait }
 import ../helpers {
-  blow_dust_anyway, cloud_name, color_at, launches_of, layout_of, load, open_game, pick_level,
-  place, point_at, press_at, save_of, send, solve_first_cloud, trials_of,
+  blow_dust_anyway, chosen_pass_in, cloud_name, color_at, launches_of, layout_of, load, open_game,
+  pick_level, place, point_at, press_at, save_of, send, solve_first_cloud, trials_of,
 }
 
 with test_tabs
@@ -54,6 +54,21 @@ test "a reload keeps the evidence and the trial masses, even with a beacon still
   tab.reload()
   expect trials_of(tab) == ["7 at H8"] and tab.is_visible("7 beacons left")
   expect tab.texts(css("td .seen")) == ["105.5°", "10.7° R", "12.3", "15.6"]
+}
+
+test "a reload keeps the masses, goes back to the last beacon and its aim, and clears Undo" {
+  tab = open_game()
+  send(tab, 270, 0, 16)
+  send(tab, 0, 10, 10)
+  wait(2s)
+  tab.click("Beacon 1")
+  tab.type("From", "45")
+  place(tab, 0.0, 0.0, 3)
+  expect chosen_pass_in(tab) == ["1"] and tab.is_enabled("Undo")
+  tab.reload()
+  expect tab.texts(css(".dial b")) == ["0°", "10° R", "10 km/s"]
+  expect tab.is_visible("Change the aim to send another.")
+  expect chosen_pass_in(tab) == ["2"] and trials_of(tab) == ["3 at H8"] and tab.is_disabled("Undo")
 }
 
 test "a solved cloud stays solved, and is counted once" {
@@ -196,6 +211,19 @@ test "a solved cloud can be played again by its link, and is still counted once"
   expect tab.is_visible("Exactly right")
   tab.click("New cloud")
   expect tab.texts(css(".level .earned")) == ["★ 1 solved"]
+}
+
+test "a cloud's own link calls off a gale that's blowing in another tab" {
+  set_time_limit(120s)
+  tab = open_game()
+  tab.click("Send beacon")
+  blow_dust_anyway(tab)
+  wait(1s)
+  expect tab.is_visible(css(".verdict")) and color_at(tab, 50.0, 20.0).a < 255
+  other = open_game(address: "/?cloud=spark-3")
+  expect_fresh(tab, 8)
+  wait(4s)
+  for shown in [tab, other] { expect_fresh(shown, 8) }
 }
 
 fn expect_survey(tab: BrowserTab, wanted: Notebook) {

@@ -1,5 +1,7 @@
 import test_tabs { BrowserTab, css, wait }
-import ../helpers { blue, color_at, open_game, place, press_at, red, send, trials_of }
+import ../helpers {
+  blow_dust_anyway, blue, color_at, open_game, place, press_at, red, send, trials_of,
+}
 
 with test_tabs
 
@@ -105,4 +107,18 @@ test "undo and redo bring back the masses and which was chosen, after any kind o
     expect panel_of(tab) == after
     tab.click("Undo")
   }
+}
+
+test "the choice falls to another mass when one is removed, and comes back with it" {
+  tab = open_game()
+  place(tab, 0.0, 0.0, 2)
+  place(tab, 40.0, 0.0, 7)
+  tab.press("backspace")
+  expect panel_of(tab) == (["2 at H8"], ["2 at H8"])
+  tab.click("Undo")
+  expect panel_of(tab) == (["2 at H8", "7 at L8"], ["7 at L8"])
+
+  blow_dust_anyway(tab)
+  expect tab.texts(css(".stars span")) == ["☆", "☆", "☆"]
+  expect tab.texts(css(".verdict li")) == ["Mass 6 at C10 missed", "2 stray trial masses"]
 }

@@ -1,5 +1,5 @@
-import test_tabs { css, wait }
-import ../helpers { color_at, gold, open_game, send }
+import test_tabs { BrowserTab, css, wait }
+import ../helpers { blow_dust_anyway, color_at, gold, open_game, send }
 
 with test_tabs
 
@@ -35,4 +35,26 @@ test "a double click sends one beacon, and the eighth is the last" {
   wait(2s)
   expect tab.texts(css(".pass-number")) == ["8", "7", "6", "5", "4", "3", "2", "1"]
   expect not tab.has_text(css("tbody"), "inside…")
+}
+
+fn note_in(tab: BrowserTab) -> List<Text> { tab.texts(css(".launcher footer small")) }
+
+test "the note beside the button describes the speed, or says why no beacon can be sent" {
+  set_time_limit(120s)
+  tab = open_game()
+  for (speeds, note) in [
+    ([4, 8], "Slow passes reveal and confuse."),
+    ([9, 13], "Brisk passes bend well."),
+    ([14, 20], "Fast passes give simple hints."),
+  ] {
+    for speed in speeds {
+      tab.type("Speed", "{speed}")
+      expect note_in(tab) == [note]
+    }
+  }
+
+  for bearing in 1..=8 { send(tab, bearing, 0, 20) }
+  expect note_in(tab) == ["That was your last beacon."]
+  blow_dust_anyway(tab)
+  expect note_in(tab) == ["Aim anywhere to see the true path."]
 }
