@@ -123,6 +123,18 @@ test "the beams fade where they were, and go with the dust" {
   expect color_at(tab, 45.0, -14.0).a == 0
 }
 
+test "no key changes which mass the fading beams are for" {
+  set_time_limit(120s)
+  tab = open_deep_77()
+  tab.click("Beacon 3")
+  tab.click("5 at E4")
+  blow_dust_anyway(tab)
+  for key in ["left", "a", "delete", "ctrl+z"] { tab.press(key) }
+
+  // This is in beacon 3's beam, which is there only while 5 at E4 is chosen.
+  expect color_at(tab, -32.0, -33.0).g > 90
+}
+
 test "a lone trial mass leaves the straight beam where it was" {
   tab = open_game()
   tab.set_reduced_motion(true)

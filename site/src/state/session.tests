@@ -80,6 +80,16 @@ test "a solved cloud stays solved, and is counted once" {
   expect tab.texts(css(".level .earned")) == ["★ 1 solved"]
 }
 
+test "a cloud counts as solved, even if saving it finds newer work that takes its place" {
+  tab = open_game()
+  place(tab, -50.0, 20.0, 6)
+  load(tab, save_of(CloudId { level: :twins, number: 4 }), is_heard: false)
+  blow_dust_anyway(tab)
+  expect cloud_name(tab) == "Twins no. 4 2 planets"
+  tab.click("New cloud")
+  expect tab.texts(css(".level-spark .earned")) == ["★ 1 solved"]
+}
+
 test "a near miss earns two stars, and neither counts as solved nor leads to the next level" {
   tab = open_game()
   place(tab, -40.0, 20.0, 6)

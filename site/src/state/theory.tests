@@ -1,6 +1,6 @@
 import test_tabs { BrowserTab, css, wait }
 import ../helpers {
-  blow_dust_anyway, blue, color_at, open_game, place, press_at, red, send, trials_of,
+  blow_dust_anyway, blue, color_at, colors_at, open_game, place, press_at, red, send, trials_of,
 }
 
 with test_tabs
@@ -121,4 +121,22 @@ test "the choice falls to another mass when one is removed, and comes back with 
   blow_dust_anyway(tab)
   expect tab.texts(css(".stars span")) == ["☆", "☆", "☆"]
   expect tab.texts(css(".verdict li")) == ["Mass 6 at C10 missed", "2 stray trial masses"]
+}
+
+// Returns whether the mass at H8 is filled in, and whether its site's name is written above it.
+fn marks_at_h8(tab: BrowserTab) -> (Bool, Bool) {
+  across_name = List.filled_by(13, step => (F64(step) * 0.4 - 2.4, -9.7))
+  (
+    color_at(tab, -1.8, 0.0) == blue,
+    colors_at(tab, across_name).any(it => it.r > 220 and it.g > 220),
+  )
+}
+
+test "the chosen mass is filled in and named, until the guess is final" {
+  tab = open_game()
+  tab.set_reduced_motion(true)
+  place(tab, 0.0, 0.0, 2)
+  expect marks_at_h8(tab) == (true, true)
+  blow_dust_anyway(tab)
+  expect marks_at_h8(tab) == (false, false)
 }
