@@ -9,7 +9,7 @@ pub fn draw(brush: Brush, comparison: Comparison, is_chosen: Bool) {
   flight = comparison.predicted
   width = if is_chosen { 2.2 } else { 1.3 }
   brush.faded(if is_chosen { 1.0 } else { 0.75 }, () => {
-    if comparison.fit() == 100 {
+    if comparison.is_match() {
       brush.line(flight.path, "{colors.matched}22", width: width + 6.0)
       draw_flight(brush, flight, colors.matched, width)
     } else {

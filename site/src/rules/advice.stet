@@ -1,8 +1,7 @@
 // What to tell the player next. It goes only by what they can see.
 import ./beam { Beam, sharpest }
 import ./cloud { Level }
-import ./evidence { overall_fit }
-import ./reading { Comparison, bend }
+import ./reading { Comparison, bend, every_pass_matches }
 
 // `has_rival` is none if there has been no search, as while a mass is being carried.
 pub data Progress {
@@ -46,7 +45,7 @@ pub fn Progress.is_ready(self) -> Bool {
 }
 
 fn Progress.standing(self) -> Standing {
-  is_match = @chosen_pass()?.fit() == 100 and overall_fit(@passes.filter_map(it => it.fit())) == 100
+  is_match = @chosen_pass() is some(chosen) and chosen.is_match() and every_pass_matches(@passes)
   if not is_match { return :unmatched }
   if not (@level.fewest <= @trial_count <= @level.most) { return :miscounted }
   if @has_rival == true { return :rivaled }
@@ -120,7 +119,7 @@ fn Progress.report(self, comparison: Comparison) -> Text {
   name = "Beacon {pass.number}"
   if @set_aside.has(pass.number) { return "{name} is set aside." }
   seen = pass.seen else return "{name} is somewhere in the dust…"
-  if comparison.fit() == 100 { return "{name} matches, but {@what_misses()}" }
+  if comparison.is_match() { return "{name} matches, but {@what_misses()}" }
   :emerged(exit) = seen else return "{name} never came out. It hit a planet, or was trapped."
   subject = if @has_other_masses {
     "Allowing for your other masses, beacon {pass.number}"
@@ -141,7 +140,7 @@ fn Progress.report(self, comparison: Comparison) -> Text {
 }
 
 fn Progress.what_misses(self) -> Text {
-  misses = @passes.filter(it => it.fit() is some(fit) and fit < 100)
+  misses = @passes.filter(it => it.is_miss())
   if misses.all(it => @set_aside.has(it.pass.number))
       and misses.min_by(it => it.pass.number) is some(first) {
     return "beacon {first.pass.number}, which is set aside, doesn't."

@@ -38,7 +38,7 @@ pub fn matched_numbers(passes: [Comparison]) -> List<Int> {
     result.has(number) == any it in passes { it.pass.number == number and it.fit() == 100 }
   }
 
-  passes.filter(it => it.fit() == 100).map(it => it.pass.number)
+  passes.filter(it => it.is_match()).map(it => it.pass.number)
 }
 
 // A pass that the whole guess matches has nothing left to point at, and one that's set aside isn't

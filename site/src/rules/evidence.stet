@@ -37,6 +37,8 @@ pub fn fit(seen: Outcome, predicted: Outcome) -> Percent {
   }
 }
 
+pub fn is_match(score: Percent) -> Bool { score == 100 }
+
 fn fit_of_miss(size: F64) -> Percent {
   if size <= 1.0 {
     100

@@ -11,6 +11,21 @@ pub data Comparison { pass: Reading, predicted: Flight }
 
 pub fn Comparison.fit(self) -> Percent? { evidence.fit(try @pass.seen, @predicted.outcome) }
 
+// A pass that's still inside is neither a match nor a miss.
+pub fn Comparison.is_match(self) -> Bool { @fit() is some(fit) and evidence.is_match(fit) }
+
+pub fn Comparison.is_miss(self) -> Bool { @fit() is some(fit) and not evidence.is_match(fit) }
+
+// Returns whether there's news of some pass, and every pass with news matches. That includes those
+// which are set aside, since they're still evidence.
+pub fn every_pass_matches(passes: [Comparison]) -> Bool {
+  claim result
+    == ((any it in passes { it.pass.seen is not none })
+      and every it in passes { it.fit() is none or it.fit() == 100 })
+
+  passes.any(it => it.pass.seen is not none) and not passes.any(it => it.is_miss())
+}
+
 // A beacon that was sent this many days ago.
 pub data Voyage { number: Int, days: F64 = 0.0 }
 

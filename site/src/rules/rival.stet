@@ -1,5 +1,5 @@
 // Whether the evidence can tell a guess from those that are close to it.
-import ./evidence { fit }
+import ./evidence { fit, is_match }
 import ./layout { Layout, Site, all_sites }
 import ./physics { Mass }
 import ./reading { Reading }
@@ -45,6 +45,6 @@ fn matches(guess: Layout, passes: [Reading]) -> Bool {
   // A lost beacon rules out little, so the exits are tried first.
   passes.sorted_by(pass => pass.seen is some(:lost)).all(pass => {
     seen = pass.seen else return true
-    fit(seen, guess.fly(pass.launch).outcome) == 100
+    is_match(fit(seen, guess.fly(pass.launch).outcome))
   })
 }

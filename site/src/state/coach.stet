@@ -7,7 +7,7 @@ import ./theory
 
 // The search is too slow to follow a drag, so it's about the masses where they were last put down.
 live has_rival = rival.has_rival(theory.trials, survey.readings)
-live is_worth_searching = theory.fit == 100 and theory.bodies == theory.trials.bodies()
+live is_worth_searching = theory.matches_every_pass and theory.bodies == theory.trials.bodies()
 
 // A drag changes neither the other masses nor the readings, so it flies no legs.
 live possible_beams: List<Beam> = beam.possible_beams(theory.others, survey.readings)

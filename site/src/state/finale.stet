@@ -36,7 +36,7 @@ pub fn call_off() {
 }
 
 fn is_sure() -> Bool {
-  detail = if theory.fit == 100 {
+  detail = if theory.matches_every_pass {
     "Other guesses may fit this evidence too, and yours will be final."
   } else {
     "The evidence doesn't back your trial masses yet, and your guess will be final."

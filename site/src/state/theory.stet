@@ -1,6 +1,5 @@
 // The player's trial masses, and what they predict.
 import extra/undo
-import ../rules/evidence { overall_fit }
 import ../rules/game { most_trials }
 import ../rules/gauge { Gauge }
 import ../rules/guess { Guess, Hold }
@@ -55,9 +54,7 @@ pub live current = Guess(@trials, @hold)
 pub live bodies: List<Body> = @current.bodies
 pub live comparisons: List<Comparison> = @current.compare(survey.readings)
 pub live gauge = Gauge(@comparisons, survey.set_aside)
-
-// Unlike the gauge, this counts the passes that are set aside, since they're still evidence.
-pub live fit = overall_fit(@comparisons.filter_map(comparison => comparison.fit()))
+pub live matches_every_pass = reading.every_pass_matches(@comparisons)
 
 fn place_chosen() -> Body? {
   site = try @chosen

@@ -8,7 +8,7 @@ import ../state/survey
 import ../state/theory
 
 pub view CoachBar() {
-  <div class="coach" class.solved={theory.gauge.fit == 100}>
+  <div class="coach" class.solved={theory.gauge.is_full()}>
     <FitGauge gauge={theory.gauge} aside_count={survey.set_aside.size}/>
     if survey.current.is_revealed {
       <p>"The gold paths are where your beacons really flew."</p>

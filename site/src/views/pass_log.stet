@@ -19,6 +19,7 @@ pub data Entry {
   seen: Figures,
   predicted: Figures,
   fit: Int?,
+  is_match: Bool,
 }
 
 pub Entry is fields.Fields
@@ -42,6 +43,7 @@ fn entry_for(comparison: Comparison) -> Entry {
     seen: if pass.seen is some(seen) { figures(launch, seen) } else { Figures { exit: "inside…" } },
     predicted: figures(launch, comparison.predicted.outcome),
     fit: comparison.fit(),
+    is_match: comparison.is_match(),
   }
 }
 
@@ -103,7 +105,9 @@ view EntryCell(entry: Entry, field: Text) {
     "bend" => <Pair seen={entry.seen.bend} predicted={entry.predicted.bend}/>
     "days" => <Pair seen={entry.seen.days} predicted={entry.predicted.days}/>
     "speed" => <Pair seen={entry.seen.speed} predicted={entry.predicted.speed}/>
-    "fit" => if entry.fit is some(fit) { <b class="fit" class.matched={fit == 100}>"{fit}%"</b> }
+    "fit" => if entry.fit is some(fit) {
+      <b class="fit" class.matched={entry.is_match}>"{fit}%"</b>
+    }
     "aside" => <AsideToggle number={entry.number}/>
     else => <PassButton number={entry.number}/>
   }
