@@ -27,7 +27,8 @@ pub fn planet_count(level: Level) -> Text {
   level.most.with_noun("planet", "planets")
 }
 
-// A pass that's set aside is still evidence, so it counts here like any other.
+// The news so far backs a guess if it meets every condition for being ready, except that beacons
+// may still be inside. A pass that's set aside is still evidence, so it counts like any other.
 spec fn Progress.is_backed_so_far(self) -> Bool {
   is_match =
     (every it in @passes { it.fit() is none or it.fit() == 100 }) and @chosen_pass()?.fit() == 100
@@ -61,38 +62,11 @@ fn Progress.chosen_pass(self) -> read Comparison? {
 }
 
 pub fn Progress.advice(self) -> Text {
+  // It says to blow the dust away just when the guess is ready.
   claim (result == "Every pass matches. Blow the dust away when you're ready.") == @is_ready()
-  claim if @chosen_pass() is some(chosen) and @set_aside.has(chosen.pass.number) {
-    result.starts_with("Beacon {chosen.pass.number} is set aside.")
-      or every it in @passes { it.fit() is none or it.fit() == 100 }
-  }
-
-  claim every first in @passes {
-    if @is_backed_so_far() and first.pass.seen is none and every it in @passes {
-      it.pass.seen is not none or it.pass.number >= first.pass.number
-    } {
-      result == "Every pass matches so far, but beacon {first.pass.number} is still inside."
-    }
-  }
-
-  // A pass that matches sends the player to study a miss only if one is in use.
-  spec misses = @passes.filter(it => it.fit() is some(fit) and fit < 100)
-  claim if @chosen_pass() is some(chosen)
-      and chosen.fit() == 100
-      and not @set_aside.has(chosen.pass.number) {
-    matches_but = "Beacon {chosen.pass.number} matches, but"
-    if any it in misses { not @set_aside.has(it.pass.number) } {
-      result.starts_with("{matches_but} some others don't. Choose one to study it.")
-    } else {
-      every first in misses {
-        if every it in misses { it.pass.number >= first.pass.number } {
-          result.starts_with(
-            "{matches_but} beacon {first.pass.number}, which is set aside, doesn't."
-          )
-        }
-      }
-    }
-  }
+  claim @says_if_set_aside(result)
+  claim @names_first_beacon_inside(result)
+  claim @says_what_misses(result)
 
   test_it = if @beacons_left > 0 { " Test it with a slow beacon from another side." } else { "" }
   match @standing() {
@@ -107,6 +81,9 @@ pub fn Progress.advice(self) -> Text {
 }
 
 fn Progress.advice_before_match(self) -> Text {
+  // This is here too, to keep the proof of `advice` short.
+  claim @says_what_misses(result)
+
   chosen = @chosen_pass()
     else return "This cloud hides {planet_count(@level)}. Drag the white launcher or its arrow, and send a beacon through."
 
@@ -151,4 +128,49 @@ fn Progress.what_misses(self) -> Text {
 
 fn bent(turn: F64) -> Text {
   "bent {turn.abs().to_fixed(1)}° to its {if turn < 0.0 { "left" } else { "right" }}"
+}
+
+// The rest of this file is what `advice` promises. It's kept apart from the code above, so that one
+// slip can't change both.
+
+// If the chosen pass is set aside, the advice says so, unless every pass matches.
+spec fn Progress.says_if_set_aside(self, advice: Str) -> Bool {
+  if @chosen_pass() is some(chosen) and @set_aside.has(chosen.pass.number) {
+    advice.starts_with("Beacon {chosen.pass.number} is set aside.")
+      or every it in @passes { it.fit() is none or it.fit() == 100 }
+  }
+}
+
+// If only the wait for news keeps a guess from being ready, the advice names the lowest-numbered
+// beacon that's inside.
+spec fn Progress.names_first_beacon_inside(self, advice: Str) -> Bool {
+  every first in @passes {
+    if @is_backed_so_far() and first.pass.seen is none and every it in @passes {
+      it.pass.seen is not none or it.pass.number >= first.pass.number
+    } {
+      advice == "Every pass matches so far, but beacon {first.pass.number} is still inside."
+    }
+  }
+}
+
+// If the chosen pass is in use and matches, the advice sends the player to study a miss only if one
+// is in use. If the misses are all set aside, it names the lowest-numbered one.
+spec fn Progress.says_what_misses(self, advice: Str) -> Bool {
+  misses = @passes.filter(it => it.fit() is some(fit) and fit < 100)
+  if @chosen_pass() is some(chosen)
+      and chosen.fit() == 100
+      and not @set_aside.has(chosen.pass.number) {
+    matches_but = "Beacon {chosen.pass.number} matches, but"
+    if any it in misses { not @set_aside.has(it.pass.number) } {
+      advice.starts_with("{matches_but} some others don't. Choose one to study it.")
+    } else {
+      every first in misses {
+        if every it in misses { it.pass.number >= first.pass.number } {
+          advice.starts_with(
+            "{matches_but} beacon {first.pass.number}, which is set aside, doesn't."
+          )
+        }
+      }
+    }
+  }
 }
