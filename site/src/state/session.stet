@@ -9,6 +9,7 @@ import ../rules/game { Game }
 import ../rules/notebook { Notebook }
 import ./finale
 import ./gestures
+import ./levels
 import ./survey
 import ./theory
 
@@ -16,18 +17,9 @@ import ./theory
 live saved =
   storage.slot("survey", Notebook { id: survey.first_cloud }, on.outside_change: resume())
 
-live solved = storage.slot("solved", List<CloudId>())
-
 var has_resumed = false
 
 live is_under_way = not survey.current.is_revealed and not survey.readings.is_empty()
-
-// A perfect survey leads on to the next level, and any other to another try at this one.
-pub live next_level: Level = if finale.outcome?.stars == 3 {
-  Level.all.get(Int(survey.current.id().level) + 1) else survey.current.id().level
-} else {
-  survey.current.id().level
-}
 
 task arrive {
   resume()
@@ -59,14 +51,17 @@ pub action copy_link() {
   }
 }
 
-task keep_saved {
+task record_and_save {
   run while @has_resumed
   restart on survey.current
 
+  // This comes first, since saving may find newer work and open that in the solved cloud's place.
+  levels.record_if_solved()
+  save()
+}
+
+fn save() {
   (known, latest) = (copy @saved.value, Notebook(survey.current))
-  if finale.outcome?.stars == 3 {
-    @solved.change(ids => if not ids.has(latest.id) { ids.push(latest.id) })
-  }
 
   // If there's a save that this tab hasn't heard of, that one stands, and is resumed.
   if latest != known {
@@ -92,8 +87,6 @@ fn resume() {
     open(resumed)
   }
 }
-
-pub fn solved_count(level: Level) -> Int { @solved.value.count(id => id.level == level) }
 
 pub fn start_new(level: Level) {
   switch_to(CloudId { level, number: 1 + Random.below(99_999) })

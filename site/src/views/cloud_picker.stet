@@ -2,6 +2,7 @@ import widgets/dialog
 import ../rules/advice { planet_count }
 import ../rules/cloud { Level }
 import ../rules/game { beacon_supply }
+import ../state/levels
 import ../state/session
 
 pub view CloudPicker(on.close) {
@@ -15,7 +16,7 @@ pub view CloudPicker(on.close) {
     <div class="levels">
       for level in Level.all {
         <button class="plain level level-{level.name}" on.click={pick(level)}>
-          solved = session.solved_count(level)
+          solved = levels.solved_count(level)
           if solved > 0 { <small class="earned">"★ {solved} solved"</small> }
           <b>{level.title}</b>
           <small>"{planet_count(level)}, {beacon_supply(level)} beacons"</small>

@@ -3,6 +3,7 @@ import icons { Icon }
 import ../rules/gauge { Gauge }
 import ../state/coach
 import ../state/finale
+import ../state/levels
 import ../state/session
 import ../state/survey
 import ../state/theory
@@ -16,9 +17,9 @@ pub view CoachBar() {
       <button
         class="primary"
         disabled={finale.cleared < 1.0}
-        on.click={session.start_new(session.next_level)}
+        on.click={session.start_new(levels.next_level)}
       >
-        "Next cloud: {session.next_level.title}"
+        "Next cloud: {levels.next_level.title}"
       </button>
     } else {
       <p role="status">{coach.progress.advice()}</p>
