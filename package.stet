@@ -19,6 +19,10 @@ limits site
   only site/src/state/session may use site/src/state/survey.open
   only site/src/state/finale may use site/src/state/survey.blow_dust_away
 
+  // These open a save or a cloud of the caller's choice, so each has just the caller that needs it.
+  only site/src/app may use site/src/state/session.begin, site/src/state/links.follow
+  only site/src/state/links may use site/src/state/session.switch_to
+
   // These would tell of a beacon early, if they were given another day than today.
   only site/src/state/survey may use site/src/rules/game.Game.readings
   only site/src/state/survey may use site/src/rules/game.Game.awaited

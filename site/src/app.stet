@@ -5,6 +5,8 @@ import ./rules/advice { Progress }
 import ./state/finale
 import ./state/gestures
 import ./state/keyboard
+import ./state/links
+import ./state/session
 import ./state/survey
 import ./views/coach_bar { CoachBar }
 import ./views/launcher { Launcher }
@@ -17,6 +19,12 @@ import ./views/verdict_panel { VerdictPanel }
 // No guess is made final unless it's ready, or the player has been asked and has said yes.
 claim before survey.blow_dust_away() {
   Progress.is_ready returned true or dialog.confirm returned true
+}
+
+// The saved survey is opened first, so that a link can ask before replacing it.
+task arrive {
+  session.begin()
+  await links.follow()
 }
 
 view Page() {

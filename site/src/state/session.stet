@@ -1,10 +1,8 @@
-// Moving from one cloud to another, and keeping the survey between visits.
+// Which survey is open, and keeping it the same between visits and in every tab.
 import browser
-import router
 import storage
 import widgets/dialog
-import widgets/toasts
-import ../rules/cloud { CloudId, Level, read_code }
+import ../rules/cloud { CloudId, Level }
 import ../rules/game { Game }
 import ../rules/notebook { Notebook }
 import ./finale
@@ -21,34 +19,10 @@ var has_resumed = false
 
 live is_under_way = not survey.current.is_revealed and not survey.readings.is_empty()
 
-task arrive {
+// Nothing is saved until this has run, or a fresh page would save over the player's survey.
+pub fn begin() {
   resume()
   @has_resumed = true
-  if router.query("cloud") is some(code) { await follow_link(code) }
-}
-
-// A cloud's own link keeps its survey while the dust is there, and after that starts a fresh one.
-fn follow_link(code: Text) {
-  match read_code(code) {
-    none => toasts.show("That link doesn't name a cloud.", kind: :warning)
-    some(id) => if id != survey.current.id() or survey.current.is_revealed { switch_to(id) }
-  }
-
-  await until not switch_to.running
-
-  // Otherwise a reload would wipe a verdict, or go back to the link's cloud long after it was left.
-  router.replace("/")
-}
-
-pub action copy_link() {
-  skip if running
-
-  link = "{window.origin}{window.location.pathname}?cloud={survey.current.id().code()}"
-  if await Clipboard.write(link) {
-    toasts.show("Link copied. It opens this same cloud.", kind: :success)
-  } else {
-    toasts.show("This cloud's link is {link}", duration: 0s)
-  }
 }
 
 task record_and_save {
@@ -92,7 +66,8 @@ pub fn start_new(level: Level) {
   switch_to(CloudId { level, number: 1 + Random.below(99_999) })
 }
 
-action switch_to(id: CloudId) {
+// Starts a fresh survey of a cloud, and asks first if that would lose evidence.
+pub action switch_to(id: CloudId) {
   skip if running
 
   if not @is_under_way or await may_abandon() { open(Game(id)) }

@@ -1,6 +1,6 @@
 import icons { Icon }
 import ../rules/advice { planet_count }
-import ../state/session
+import ../state/links
 import ../state/survey
 import ./cloud_picker { CloudPicker }
 import ./help { Help }
@@ -27,7 +27,7 @@ pub view Masthead() {
       class="ghost icon small"
       aria-label="Copy a link to this cloud"
       data-tip="Copy a link to this cloud"
-      on.click={session.copy_link()}
+      on.click={links.copy_link()}
     >
       <Icon name={icons.link}/>
     </button>
