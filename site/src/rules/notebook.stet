@@ -29,9 +29,13 @@ pub fn Notebook.new(survey: Game) -> Notebook {
   }
 }
 
-// Returns whether two saves differ in nothing but which passes are set aside.
-pub fn Notebook.is_same_work(self, other: Notebook) -> Bool {
-  Notebook { ..self, set_aside: other.set_aside } == other
+// How far apart two saves are. The work is the beacons, the trial masses and the dust.
+pub type Difference = another_cloud | other_work | set_aside_at_most
+
+pub fn Notebook.difference_from(self, other: Notebook) -> Difference {
+  if @id != other.id { return :another_cloud }
+  is_same_work = Notebook { ..self, set_aside: other.set_aside } == other
+  if is_same_work { :set_aside_at_most } else { :other_work }
 }
 
 // A save may have been edited, so each step is taken as a player would take it. The game turns down

@@ -1,4 +1,4 @@
-import ../helpers { layout_of }
+import ../helpers { launches_of, layout_of }
 import ./layout { Layout }
 
 test "a survey comes back from its saved text as it was" (
@@ -39,4 +39,19 @@ test set_aside_in {
   `"set_aside":[3,1]`                    => [1, 3]
   `"set_aside":[2,2,0,4,-1]`             => [2]
   `"set_aside":[1,2],"is_revealed":true` => []
+}
+
+test "saves differ by their cloud first, then by their work, and last by what's set aside" {
+  save = Notebook { id: CloudId { level: :spark, number: 3 }, launches: launches_of([(0, 0, 9)]) }
+  trials = [Trial { site: Site { x: 0, y: 0 }, mass: 5 }]
+  for (other, difference) in [
+    (save, Difference.set_aside_at_most),
+    (Notebook { ..save, set_aside: [1] }, Difference.set_aside_at_most),
+    (Notebook { ..save, set_aside: [1], trials }, Difference.other_work),
+    (Notebook { ..save, launches: [] }, Difference.other_work),
+    (Notebook { ..save, is_revealed: true }, Difference.other_work),
+    (Notebook { id: CloudId { level: :spark, number: 4 } }, Difference.another_cloud),
+  ] {
+    expect save.difference_from(other) == difference and other.difference_from(save) == difference
+  }
 }

@@ -51,14 +51,18 @@ task catch_up {
   }
 }
 
+// Brings this tab in step with the save, and disturbs no more than it has to.
 fn resume() {
-  // A question about leaving one cloud mustn't be answered for another.
-  if @saved.value.id != survey.current.id() { switch_to.stop() }
   resumed = @saved.value.replay()
-  if Notebook(resumed).is_same_work(Notebook(survey.current)) {
-    survey.adopt_set_aside(resumed.set_aside)
-  } else {
-    open(resumed)
+  match Notebook(resumed).difference_from(Notebook(survey.current)) {
+    // The survey stays open, so the player keeps their Undo, aim, chosen pass, drag and waits.
+    :set_aside_at_most => survey.set_aside_only(resumed.set_aside)
+    :other_work => open(resumed)
+    :another_cloud => {
+      // A question about leaving one cloud mustn't be answered for another.
+      switch_to.stop()
+      open(resumed)
+    }
   }
 }
 

@@ -42,8 +42,9 @@ pub fn can_set_aside(number: Int) -> Bool { @current.can_set_aside(number, @awai
 
 pub fn toggle_aside(number: Int) { @current.toggle_aside(number, copy @awaited) }
 
-// Follows another tab, which may have heard of a beacon that's still awaited here.
-pub fn adopt_set_aside(numbers: Set<Int>) {
+// Sets these passes aside, and brings the rest back. The numbers come from another tab, which may
+// have heard of a beacon that's still awaited here, so the wait for that one ends.
+pub fn set_aside_only(numbers: Set<Int>) {
   @voyages.retain(voyage => not numbers.has(voyage.number))
   for number in 1..=@readings.size {
     if numbers.has(number) != @set_aside.has(number) { toggle_aside(number) }
