@@ -22,13 +22,21 @@ import ./worlds { draw_true_path, draw_world }
 live revealed: Layout = survey.current.revealed_planets() else Layout {}
 live planets: List<Body> = @revealed.bodies()
 live true_flights = survey.current.launches().map(launch => @revealed.fly(launch))
-live named_site: Site? = theory.landing else theory.chosen
+
+// Once the guess is locked, no mass is singled out.
+live highlighted: Body? = if theory.is_locked { none } else { theory.chosen_body }
+
+live named_site: Site? = if theory.is_locked {
+  none
+} else {
+  theory.landing else theory.chosen_site
+}
 
 // Where the next beacon would go, as far as the player knows.
 live preview = if survey.current.is_revealed {
   @revealed.fly(survey.aim)
 } else {
-  theory.current.fly(survey.aim)
+  theory.guess.fly(survey.aim)
 }
 
 pub fn draw(brush: Brush, texture: HTMLCanvasElement, seconds: F64) {
@@ -79,7 +87,7 @@ fn exposure(world: Body) -> F64 {
 fn draw_trials(brush: Brush) {
   if theory.landing is some(site) { tools.draw_landing(brush, site) }
   for body in theory.bodies {
-    if body == theory.chosen_body { continue }
+    if body == @highlighted { continue }
 
     // A trial mass that was right turns into its world.
     opacity = if @planets.has(body) { 1.0 - exposure(body) } else { 1.0 }
@@ -89,7 +97,7 @@ fn draw_trials(brush: Brush) {
   if @named_site is some(site) { tools.draw_site_name(brush, site) }
 
   // A mass that has been carried out of the cloud pulls on nothing, and is drawn faintly.
-  chosen = theory.chosen_body else return
+  chosen = @highlighted else return
   brush.faded(
     if theory.bodies.has(chosen) { 1.0 } else { 0.4 },
     () => tools.draw_trial(brush, chosen, true),

@@ -28,7 +28,7 @@ pub view TrialPanel() {
         class="ghost icon small"
         aria-label="Remove mass"
         data-tip="Remove mass"
-        disabled={theory.chosen is none}
+        disabled={theory.chosen_site is none}
         on.click={theory.remove_chosen()}
       >
         <Icon name={icons.trash_2}/>
@@ -41,7 +41,7 @@ pub view TrialPanel() {
       for site, mass in theory.trials.masses key site.name() {
         <button
           class="plain trial"
-          aria-pressed={theory.chosen == site}
+          aria-pressed={theory.chosen_site == site}
           on.click={theory.choose(site)}
         >
           <b>"{mass}"</b>" at {site.name()}"
@@ -54,7 +54,11 @@ pub view TrialPanel() {
 }
 
 view MassPicker() {
-  live chosen_mass = if theory.chosen is some(site) { theory.trials.masses.get(site) } else { none }
+  live chosen_mass = if theory.chosen_site is some(site) {
+    theory.trials.masses.get(site)
+  } else {
+    none
+  }
 
   <div class="masses" role="group" aria-label="Mass">
     <span aria-hidden="true">"Mass"</span>
