@@ -105,7 +105,7 @@ fn Progress.report(self, comparison: Comparison) -> Text {
   }
 
   if @beams.first_where(it => it.number == pass.number) is some(own) {
-    return "{subject} {bent(own.hint.turn)}, pulled along the gold beam."
+    return "{subject} {bent(own.shape.turn)}, pulled along the gold beam."
   }
 
   if not @has_other_masses {

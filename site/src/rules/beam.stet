@@ -1,10 +1,10 @@
 // The gold beams, which show where the chosen trial mass belongs if the others are right.
-import ./hint { Hint, hint_allowing_for }
+import ./beam_shape { BeamShape, shape_allowing_for }
 import ./layout { Layout }
 import ./reading { Comparison, Reading }
 
 // `number` is the beacon's.
-pub data Beam { number: Int, hint: Hint }
+pub data Beam { number: Int, shape: BeamShape }
 
 // Returns the beams that the passes have whenever they don't match. This is too slow to follow a
 // drag, and needn't, since it isn't given the chosen mass.
@@ -16,21 +16,21 @@ pub fn possible_beams(others: Layout, passes: [Reading]) -> List<Beam> {
 
   claim every pass in passes {
     if pass.seen is some(:emerged(exit))
-        and hint_allowing_for(others, pass.launch, exit) is not none {
+        and shape_allowing_for(others, pass.launch, exit) is not none {
       any beam in result { is_beam_of(pass, others, beam) }
     }
   }
 
   passes.filter_map(pass => {
     some(:emerged(exit)) = pass.seen else return none
-    Beam { number: pass.number, hint: try hint_allowing_for(others, pass.launch, exit) }
+    Beam { number: pass.number, shape: try shape_allowing_for(others, pass.launch, exit) }
   })
 }
 
 spec fn is_beam_of(pass: Reading, others: Layout, beam: Beam) -> Bool {
   beam.number == pass.number
     and pass.seen is some(:emerged(exit))
-    and identical(hint_allowing_for(others, pass.launch, exit), some(beam.hint))
+    and identical(shape_allowing_for(others, pass.launch, exit), some(beam.shape))
 }
 
 pub fn matched_numbers(passes: [Comparison]) -> List<Int> {
@@ -67,5 +67,5 @@ pub fn sharpest(beams: [Beam]) -> read Beam? {
     any beam in beams { identical(beam, best) }
   }
 
-  beams.min_by(beam => (-beam.hint.turn.abs().round_to(1), beam.number))
+  beams.min_by(beam => (-beam.shape.turn.abs().round_to(1), beam.number))
 }

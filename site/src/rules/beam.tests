@@ -2,7 +2,10 @@ import ./vector { Vector }
 
 fn sharpest_of(turns: [(Int, F64)]) -> Int? {
   beams = turns.map(((number, turn)) => {
-    Beam { number, hint: Hint { way_in: [], corner: Vector {}, way_out: [], turn, pull: 0.0 } }
+    Beam {
+      number,
+      shape: BeamShape { inward_leg: [], crossing: Vector {}, outward_leg: [], turn, pull: 0.0 },
+    }
   })
 
   sharpest(beams)?.number
