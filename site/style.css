@@ -2,11 +2,13 @@
 
 @palette { color: #ffc46b; gray: cool }
 
-/* Gold is what was seen, blue is what's predicted, and green is where the two agree. */
+/* Gold is what was seen, blue is what's predicted, green is where the two agree, and red is where
+   they don't. src/paint/colors.stet repeats those and --set-aside, for the canvas. */
 :root {
   --seen: #ffc46b;
   --predicted: #7fe3ff;
   --matched: #8dffb8;
+  --missed: #ff8296;
   --set-aside: #8f8dad;
   --space: #06060f;
   --panel: #0e0e1c;
@@ -175,7 +177,7 @@ body, .observatory { background: var(--space) }
 .verdict li { display: flex; justify-content: space-between; margin: 0 }
 .stars { font-size: 1.5rem; color: #8886b0; white-space: nowrap }
 .earned { color: var(--seen); text-shadow: 0 0 0.8rem #ffc46b99 }
-.missed { color: #ff8296 }
+.missed { color: var(--missed) }
 
 /* The verdict waits for the gale, so as not to spoil it. */
 @media (prefers-reduced-motion: no-preference) {

@@ -45,7 +45,7 @@ fn draw_number(brush: Brush, badge: Badge, is_chosen: Bool, is_set_aside: Bool) 
   }
 
   if is_chosen {
-    brush.ring(badge.at, 12.0 * brush.pixel, colors.launcher, width: 1.5)
+    brush.ring(badge.at, 12.0 * brush.pixel, colors.chosen, width: 1.5)
   }
 }
 

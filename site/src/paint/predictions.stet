@@ -32,7 +32,11 @@ pub fn draw_flight(brush: Brush, flight: Flight, color: Str, width: F64, dash: F
 
 fn draw_miss(brush: Brush, flight: Flight, seen: Exit, is_chosen: Bool) {
   if flight.outcome is :emerged(exit) {
-    brush.line(rim_between(exit.at, seen.at), colors.lost, width: if is_chosen { 3.5 } else { 2.0 })
+    brush.line(
+      rim_between(exit.at, seen.at),
+      colors.missed,
+      width: if is_chosen { 3.5 } else { 2.0 },
+    )
   }
 
   // A prediction that runs late has only got this far when the real beacon comes out.

@@ -29,12 +29,12 @@ pub fn draw_trial(brush: Brush, body: Body, is_chosen: Bool) {
     size: 13,
   )
   if is_chosen {
-    brush.ring(body.at, radius + 5.0 * brush.pixel, colors.launcher, width: 1.5)
+    brush.ring(body.at, radius + 5.0 * brush.pixel, colors.chosen, width: 1.5)
   }
 }
 
 pub fn draw_landing(brush: Brush, site: Site) {
-  brush.ring(site.point(), 4.5, colors.launcher, dash: 2.0)
+  brush.ring(site.point(), 4.5, colors.chosen, dash: 2.0)
 }
 
 pub fn name_point(site: Site, pixel: F64) -> Vector {
@@ -42,5 +42,5 @@ pub fn name_point(site: Site, pixel: F64) -> Vector {
 }
 
 pub fn draw_site_name(brush: Brush, site: Site) {
-  brush.label(site.name(), name_point(site, brush.pixel), colors.launcher)
+  brush.label(site.name(), name_point(site, brush.pixel), colors.chosen)
 }
